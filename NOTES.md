@@ -1,0 +1,13 @@
+# Notes
+
+## Open questions
+- SPEC.md doesn't say whether a swarm's bots share one process. We assume that they may not, so a counter can be written as bytes and read back.
+
+## Rules that must always hold
+1. Merging counters gives exactly the registers that one counter would hold had it seen everything, whatever the order or repetition.
+2. Growing out of the sparse form loses nothing.
+3. Writing a packed register never disturbs its neighbours.
+4. The estimate is typically within a percent or two of the truth, however few or many situations there are.
+5. Meeting a situation again never changes a counter, and meeting a new one never lowers its estimate.
+6. A barely used counter stays tiny, and no counter takes more than a dozen or so kilobytes.
+7. A counter that's sent to another bot arrives as the same counter, or is refused.
