@@ -1,0 +1,28 @@
+// What a counter needs to know about a situation's 64-bit hash, in 32 bits:
+//
+//   bits 31 to 18  the register, which is the hash's top 14 bits
+//   bits 17 to 6   the hash's next 12 bits, which tell apart situations that share a register
+//   bits 5 to 0    the rank, which is where the first 1 comes in the hash's low 50 bits, from 1
+//
+// Fingerprints are spread evenly over the u32s, as hashes are over the u64s.
+
+pub const register_bits = 14
+pub const register_count = 1 << register_bits
+
+// This is the rank of a hash whose low 50 bits are all 0.
+pub const max_rank = 64 - register_bits + 1
+
+pub type Register = Int where 0 <= it < register_count
+
+// What six bits can hold. A register that no situation has reached holds 0.
+pub type Rank = u8 where it < 64
+
+pub inline fn of_hash(hash: u64) -> u32 {
+  // The 1 that follows the 50 bits stops the count of zeros at their end.
+  rank = ((hash <<% register_bits) | (1 << (register_bits - 1))).leading_zeros() + 1
+  (u32(hash >> 38) << 6) | u32(rank)
+}
+
+pub inline fn register_of(fingerprint: u32) -> Register { Int(fingerprint >> 18) }
+
+pub inline fn rank_of(fingerprint: u32) -> Rank { u8(fingerprint & 63) }
