@@ -27,6 +27,36 @@ pub inline fn Packed.raise(edit self, register: Register, rank: Rank) {
   @bytes.value.store_le16(at, window ^ ((held ^ max(held, u16(rank))) << shift))
 }
 
+// Raises each register to the other's, eight at a time.
+pub fn Packed.merge(edit self, other: Packed) {
+  for group in 0..register_count / 8 {
+    at = group * 6
+    higher = max_of_eight(load_eight(@bytes.value, at), load_eight(other.bytes.value, at))
+    @bytes.value.store_le32(at, u32.wrap(higher))
+    @bytes.value.store_le16(at + 4, u16.wrap(higher >> 32))
+  }
+}
+
+// Returns the eight registers that start at this byte, in the low 48 bits of a word.
+inline fn load_eight(bytes: [u8], at: Size) -> u64 {
+  require at + 6 <= bytes.size
+
+  u64(bytes.load_le32(at)) | (u64(bytes.load_le16(at + 4)) << 32)
+}
+
+// The top bit of each of eight registers.
+const top_bits: u64 = 0x8208_2082_0820
+
+// Takes two words of eight registers, and returns the higher of each pair.
+inline fn max_of_eight(a: u64, b: u64) -> u64 {
+  // This compares the low five bits of every pair at once. The top bit that's lent to `a` stops a
+  // borrow from reaching the next register, and is still there if `a` was at least as high.
+  low_bits_win = (a | top_bits) -% (b & ~top_bits)
+  a_wins = ((a & ~b) | (~(a ^ b) & low_bits_win)) & top_bits
+  keep_a = (a_wins <<% 1) -% (a_wins >> 5)
+  (a & keep_a) | (b & ~keep_a)
+}
+
 // Returns the offset of two bytes that hold the whole register, and its lowest bit within them.
 // Every four registers fill three bytes. The first two registers are found in the first two bytes,
 // and the others in the last two, so even the last register needs no padding after it.

@@ -52,3 +52,26 @@ test "every write, in each place of the first and last bytes, leaves its neighbo
     }
   }
 }
+
+test "a merge keeps the higher of each pair of registers" (seed: Int, other_seed: Int) {
+  (ours, theirs) = (random_ranks(seed), random_ranks(other_seed))
+  var merged = packed_from(ours)
+  merged.merge(packed_from(theirs))
+  expect merged == packed_from(List.filled_by(register_count, i => max(ours[i], theirs[i])))
+}
+
+// A borrow that crossed from one register to the next would show where they're close or tied.
+test "every pair of ranks is compared rightly, in each of the eight places" {
+  for place in 0..8 {
+    shift = place * 6
+    others = u64(0xffff_ffff_ffff) & ~(u64(63) << shift)
+    for a in u64(0)..64 {
+      for b in u64(0)..64 {
+        higher = max(a, b) << shift
+        expect max_of_eight(a << shift, b << shift) == higher
+        expect max_of_eight(a << shift, (b << shift) | others) == higher | others
+        expect max_of_eight((a << shift) | others, b << shift) == higher | others
+      }
+    }
+  }
+}
