@@ -1,0 +1,66 @@
+// A sorted list of distinct fingerprints, which is the form that a counter starts in.
+
+import ./packed { packed_bytes }
+
+// With one more fingerprint than this, packed registers would be smaller.
+pub const max_sparse_size = packed_bytes / 4
+
+// How many fingerprints a search compares at once.
+const window = 32
+
+pub type Sparse { pub readonly fingerprints: List<u32> = [] }
+
+pub Sparse is Equal
+
+pub fn Sparse.new() -> Sparse { Sparse {} }
+
+// Adds a fingerprint if it's new. Returns false, and changes nothing, if there's no room for it.
+pub inline fn Sparse.add(edit self, fingerprint: u32) -> Bool {
+  at = position_of(fingerprint, @fingerprints)
+  size = @fingerprints.size
+  if at < size and @fingerprints[at] == fingerprint { return true }
+  if size >= max_sparse_size { return false }
+
+  // A List that grew by itself would double to more than the registers' size.
+  @fingerprints.reserve_exact(room_for(size + 1) - size)
+  @fingerprints.insert(at, fingerprint)
+  true
+}
+
+// Returns how many bytes have been allocated for the list, at most.
+pub fn Sparse.heap_bytes(self) -> Int { 4 * room_for(@fingerprints.size) }
+
+// Returns how many fingerprints a list of this size has room for. It doubles as the list grows.
+inline fn room_for(size: Size) -> Int {
+  if size == 0 { return 0 }
+  min(max(1 << u64(size - 1).bit_width(), 4), max_sparse_size)
+}
+
+// Returns how many of the sorted fingerprints are less than this one.
+//
+// With thousands of counters, each step of a binary search would miss the cache. Fingerprints are
+// spread evenly, so a value says roughly where it belongs, and what's found there says how far off
+// that guess was. A window around the corrected guess nearly always holds the place.
+inline fn position_of(fingerprint: u32, sorted: [u32]) -> Size {
+  size = sorted.size
+  if size <= window { return count_below(fingerprint, sorted) }
+
+  guess = (Int(fingerprint) * size) >> 32
+  corrected = guess + (((Int(fingerprint) - sorted[guess]) * size) >> 32)
+  start = (corrected - window / 2).clamp(0, size - window)
+  below = count_below(fingerprint, sorted[start..start + window])
+  if (below > 0 or start == 0) and (below < window or start == size - window) {
+    start + below
+  } else {
+    sorted.partition_point(each => each < fingerprint)
+  }
+}
+
+// This has no branches, and is vectorized.
+inline fn count_below(fingerprint: u32, few: [u32]) -> Size {
+  require few.size <= window
+
+  var count = u32(0)
+  for each in few { count += u32(Int(each < fingerprint)) }
+  count
+}
