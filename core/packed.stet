@@ -1,7 +1,7 @@
 // 16,384 registers of six bits each, in 12,288 bytes. Register i is bits 6i to 6i + 5, counting
 // from the lowest bit of the first byte.
 
-import ./fingerprint { Rank, Register, register_count }
+import ./fingerprint { Rank, Register, rank_of, register_count, register_of }
 
 pub const packed_bytes = register_count * 6 / 8
 
@@ -25,6 +25,10 @@ pub inline fn Packed.raise(edit self, register: Register, rank: Rank) {
   window = @bytes.value.load_le16(at)
   held = (window >> shift) & 63
   @bytes.value.store_le16(at, window ^ ((held ^ max(held, u16(rank))) << shift))
+}
+
+pub fn Packed.add_all(edit self, fingerprints: [u32]) {
+  for each in fingerprints { @raise(register_of(each), rank_of(each)) }
 }
 
 // Raises each register to the other's, eight at a time.

@@ -1,0 +1,89 @@
+import random
+
+// The textbook HyperLogLog, with a byte for each register. It shares no code with the package.
+fn plain_registers(hashes: [u64]) -> List<u8> {
+  var registers = List.filled(16_384, u8(0))
+  for hash in hashes {
+    var rank = 1
+    while rank <= 50 and (hash >> (50 - rank)) & 1 == 0 { rank += 1 }
+    register = Int(hash >> 50)
+    registers[register] = max(registers[register], u8(rank))
+  }
+
+  registers
+}
+
+// Real hashes seldom have a high rank or share their first bits, so these often do.
+fn awkward_hashes(count: Size, edit rng: random.Rng) -> List<u64> {
+  var hashes = List<u64>()
+  for _ in 0..count {
+    top = if rng.chance(0.2) { rng.choice(hashes) else 0 } else { rng.next() }
+    extra_zeros = if rng.chance(0.2) { rng.below(51) } else { 0 }
+    hashes.push((top & 0xfffc_0000_0000_0000) | ((rng.next() >> 14) >> extra_zeros))
+  }
+
+  hashes
+}
+
+fn counter_of(hashes: [u64]) -> Counter {
+  var counter = Counter.new()
+  for hash in hashes { counter.add_hash(hash) }
+  counter
+}
+
+// These all have different fingerprints, and there are several to a register.
+fn distinct_hashes(from: Size, to: Size) -> List<u64> {
+  List.filled_by(to - from, i => u64(from + i + 1) << 47)
+}
+
+test "a few hashes give the textbook's registers" (hashes: List<u64>) {
+  expect counter_of(hashes).registers() == plain_registers(hashes)
+}
+
+test "many hashes give the textbook's registers" (seed: Int) {
+  var rng = random.new(seed)
+  hashes = awkward_hashes(rng.below(8000), edit rng)
+  expect counter_of(hashes).registers() == plain_registers(hashes)
+}
+
+test "a counter grows just when registers are smaller, and loses nothing" (seed: Int) {
+  var rng = random.new(seed), hashes = distinct_hashes(0, 3073)
+  rng.shuffle(edit hashes)
+  var counter = counter_of(hashes[..3072] + hashes[..3072])
+  expect counter.is_sparse() and counter.registers() == plain_registers(hashes[..3072])
+  counter.add_hash(hashes[3072])
+  expect not counter.is_sparse() and counter.registers() == plain_registers(hashes)
+}
+
+test "the hash that makes a counter grow is counted" {
+  hashes = distinct_hashes(0, 3072) + [0xffff_0000_0000_0000]
+  expect counter_of(hashes).registers() == plain_registers(hashes)
+}
+
+test "order and repetition make no difference" (seed: Int) {
+  var rng = random.new(seed)
+  hashes = awkward_hashes(rng.below(6000), edit rng)
+  var again = hashes + hashes[..hashes.size / 2]
+  rng.shuffle(edit again)
+  expect counter_of(again) == counter_of(hashes)
+}
+
+test "a counter takes under eight bytes a situation, and never over 12,288" {
+  var counter = Counter.new()
+  expect counter.heap_bytes() == 0
+  for id in 1..5000 {
+    counter.add_id(u64(id))
+    expect counter.heap_bytes() <= min(max(8 * id, 16), 12_288)
+  }
+}
+
+// Counters from different builds can only be merged if these stay the same. The numbers are the
+// published XXH64 of no bytes and of "a", and the first output of SplitMix64 from a seed of 0.
+test "the hashes are XXH64 and SplitMix64" {
+  var counter = Counter.new()
+  counter.add("")
+  counter.add("a")
+  counter.add_id(0)
+  expect counter
+    == counter_of([0xef46_db37_51d8_e999, 0xd24e_c4f1_a98c_6e5b, 0xe220_a839_7b1d_cdaf])
+}
