@@ -33,6 +33,19 @@ pub inline fn Counter.add_id(edit self, situation: u64) {
   @add_hash(splitmix.mix(situation +% splitmix.increment))
 }
 
+// Makes this the counter that it would be if it had also seen all that the other has.
+pub fn Counter.merge(edit self, other: Counter) {
+  match edit @form {
+    :packed(registers) => add_to(edit registers, other.form)
+    :sparse(list) => {
+      if other.form is :sparse(theirs) and list.merge(theirs) { return }
+      var registers = pack(list.fingerprints)
+      add_to(edit registers, other.form)
+      @form = :packed(registers)
+    }
+  }
+}
+
 // Whether the counter is still a list.
 pub fn Counter.is_sparse(self) -> Bool { @form is :sparse(_) }
 
@@ -59,6 +72,13 @@ inline fn Counter.add_hash(edit self, hash: u64) {
     :sparse(list) => if not list.add(fingerprint) {
       @form = :packed(pack(list.fingerprints + [fingerprint]))
     }
+  }
+}
+
+fn add_to(edit registers: Packed, form: Form) {
+  match form {
+    :sparse(list) => registers.add_all(list.fingerprints)
+    :packed(theirs) => registers.merge(theirs)
   }
 }
 

@@ -87,3 +87,63 @@ test "the hashes are XXH64 and SplitMix64" {
   expect counter
     == counter_of([0xef46_db37_51d8_e999, 0xd24e_c4f1_a98c_6e5b, 0xe220_a839_7b1d_cdaf])
 }
+
+fn merged(ours: Counter, theirs: Counter) -> Counter {
+  var both = copy ours
+  both.merge(theirs)
+  both
+}
+
+test "a merge equals one counter that saw everything, for each pair of forms" {
+  // The ranges overlap, and their unions fall on both sides of the 3,072 that a list holds.
+  ranges = [
+    (0, 0),
+    (0, 1),
+    (0, 2000),
+    (1000, 3072),
+    (1000, 3073),
+    (0, 3072),
+    (0, 3073),
+    (2000, 6000),
+  ]
+  counters = ranges.map(((from, to)) => counter_of(distinct_hashes(from, to)))
+  for i, ours in ranges {
+    for j, theirs in ranges {
+      everything = distinct_hashes(ours.0, ours.1) + distinct_hashes(theirs.0, theirs.1)
+      expect merged(counters[i], counters[j]) == counter_of(everything)
+    }
+  }
+}
+
+type Bot = Int where 0 <= it < 4
+type Step = meet(Bot, u8) | explore(Bot, u8) | merge(Bot, Bot)
+
+test "bots that meet situations and merge in any order agree with the textbook" (
+  steps: List<Step>,
+  seed: Int,
+) {
+  var rng = random.new(seed)
+  world = awkward_hashes(6000, edit rng)
+  var counters = List.filled(4, Counter.new()), seen = List.filled(4, Set<u64>())
+  for step in steps {
+    match step {
+      :meet(bot, which) => {
+        counters[bot].add_hash(world[which])
+        seen[bot].add(world[which])
+      }
+      :explore(bot, where_from) => for hash in world[Int(where_from) * 16..][..1900] {
+        counters[bot].add_hash(hash)
+        seen[bot].add(hash)
+      }
+      :merge(into, from) => {
+        counters[into].merge(copy counters[from])
+        seen[into].add_all(copy seen[from])
+      }
+    }
+  }
+
+  for bot, counter in counters {
+    expect counter.registers() == plain_registers(seen[bot].keys())
+    expect counter == counter_of(seen[bot].keys())
+  }
+}

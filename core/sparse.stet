@@ -27,6 +27,15 @@ pub inline fn Sparse.add(edit self, fingerprint: u32) -> Bool {
   true
 }
 
+// Adds the other list's fingerprints. Returns false, and changes nothing, if they don't all fit.
+pub fn Sparse.merge(edit self, other: Sparse) -> Bool {
+  var both = union(@fingerprints, other.fingerprints)
+  if both.size > max_sparse_size { return false }
+  both.shrink_to_fit()
+  @fingerprints = both
+  true
+}
+
 // Returns how many bytes have been allocated for the list, at most.
 pub fn Sparse.heap_bytes(self) -> Int { 4 * room_for(@fingerprints.size) }
 
@@ -34,6 +43,23 @@ pub fn Sparse.heap_bytes(self) -> Int { 4 * room_for(@fingerprints.size) }
 inline fn room_for(size: Size) -> Int {
   if size == 0 { return 0 }
   min(max(1 << u64(size - 1).bit_width(), 4), max_sparse_size)
+}
+
+// Merges two sorted lists, and keeps one of any fingerprint that's in both.
+fn union(left: [u32], right: [u32]) -> List<u32> {
+  var both = List<u32>(), i = 0, j = 0
+  both.reserve_exact(left.size + right.size)
+  while i < left.size and j < right.size {
+    // Which side comes next is a coin toss, so this doesn't branch on it.
+    (a, b) = (left[i], right[j])
+    both.push(min(a, b))
+    i += Int(a <= b)
+    j += Int(b <= a)
+  }
+
+  both.extend(left[i..])
+  both.extend(right[j..])
+  both
 }
 
 // Returns how many of the sorted fingerprints are less than this one.

@@ -45,3 +45,9 @@ test room_for {
   2049 => 3072
   3072 => 3072
 }
+
+test "a merge gives the union" (ours: List<u32>, theirs: List<u32>, in_both: List<u32>) {
+  var sparse = sparse_from(ours + in_both)
+  expect sparse.merge(sparse_from(theirs + in_both))
+  expect sparse.fingerprints == sorted_distinct(ours + theirs + in_both)
+}
