@@ -10,9 +10,10 @@ pub module
 
 import splitmix
 import xxh
+import ./core/estimator
 import ./core/fingerprint { of_hash, rank_of, register_count, register_of }
 import ./core/packed { Packed, packed_bytes }
-import ./core/sparse { Sparse }
+import ./core/sparse { Sparse, max_sparse_size }
 
 type Form = sparse(Sparse) | packed(Packed)
 
@@ -42,6 +43,19 @@ pub fn Counter.merge(edit self, other: Counter) {
       var registers = pack(list.fingerprints)
       add_to(edit registers, other.form)
       @form = :packed(registers)
+    }
+  }
+}
+
+// Returns about how many different situations the counter has seen. Up to 3,072 it's nearly always
+// exact, and from there on its standard error is 0.8% or less.
+pub fn Counter.estimate(self) -> Int {
+  match @form {
+    :sparse(list) => list.fingerprints.size
+    // A counter that has grown is known to have seen more than a list holds, so growing never
+    // lowers its estimate. Only situations that were crafted for their hashes can pass an Int.
+    :packed(registers) => {
+      estimator.estimate(registers).round().to_int_clamped(max_sparse_size + 1, Int.max_value())
     }
   }
 }

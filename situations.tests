@@ -147,3 +147,12 @@ test "bots that meet situations and merge in any order agree with the textbook" 
     expect counter == counter_of(seen[bot].keys())
   }
 }
+
+test "hashes that were crafted to fill every register give the largest Int" {
+  expect counter_of(List.filled_by(16_384, i => u64(i) << 50)).estimate() == Int.max_value()
+}
+
+test "hashes that were crafted to share a register still count for what the list held" {
+  counter = counter_of(List.filled_by(4096, i => u64(i) << 38))
+  expect not counter.is_sparse() and counter.estimate() == 3073
+}

@@ -17,6 +17,14 @@ pub inline fn Packed.get(self, register: Register) -> Rank {
   u8((@bytes.value.load_le16(at) >> shift) & 63)
 }
 
+// Visits every register's rank, in order.
+pub inline fn Packed.each(self, visit: fn(Rank)) {
+  for group in 0..register_count / 8 {
+    eight = load_eight(@bytes.value, group * 6)
+    for place in 0..8 { visit(u8((eight >> (place * 6)) & 63)) }
+  }
+}
+
 // Sets a register to the rank, unless it already holds a higher one.
 pub inline fn Packed.raise(edit self, register: Register, rank: Rank) {
   // This writes even if nothing changes. A branch would have to wait for a load that often misses

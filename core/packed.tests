@@ -26,6 +26,10 @@ test "registers are laid out six bits apart, and read back" (seed: Int) {
   packed = packed_from(ranks)
   expect packed.bytes.value[..] == plain_bytes(ranks)
   expect List.filled_by(register_count, register => packed.get(register)) == ranks
+
+  var visited = List<Rank>()
+  packed.each(rank => visited.push(rank))
+  expect visited == ranks
 }
 
 test "every write, in each place of the first and last bytes, leaves its neighbours alone" {

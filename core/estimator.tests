@@ -1,0 +1,35 @@
+import ./fingerprint { Rank }
+
+fn filled(count: Size, rank: Rank) -> Packed {
+  var registers = Packed.new()
+  for register in 0..count { registers.raise(register, rank) }
+  registers
+}
+
+test "with no register empty, it's the original HyperLogLog formula" {
+  for rank in u8(1)..=51 {
+    expected = 16_384.0 * 2.0.powi(rank) / (2.0 * 2.0.ln())
+    expect (estimate(filled(16_384, rank)) / expected - 1.0).abs() < 1e-12
+  }
+}
+
+test "with nearly every register empty, it's close to the number that aren't" {
+  for count in [0, 1, 2, 10, 50] { expect (estimate(filled(count, 2)) - F64(count)).abs() < 0.1 }
+}
+
+// Generated hashes would take days to reach these counts. So each rank gets the share of the
+// registers that it's expected to have, which for rank k or less is exp(-count / m / 2^k).
+test "it's unbiased from ten thousand to a million billion" {
+  for digits in 4..=15 {
+    count = 10.0.powi(digits)
+    var registers = Packed.new()
+    for register in 0..16_384 {
+      share = (F64(register) + 0.5) / 16_384.0
+      var rank = u8(0)
+      while (-count / 16_384.0 / 2.0.powi(rank)).exp() < share { rank += 1 }
+      registers.raise(register, rank)
+    }
+
+    expect (estimate(registers) / count - 1.0).abs() < 0.002
+  }
+}
