@@ -22,6 +22,22 @@ pub type Counter { form: Form }
 
 pub Counter is Equal
 
+// Why some bytes weren't accepted as a counter.
+pub type Unreadable = damaged | unknown_format
+
+Unreadable is Shown {
+  fn text(self) -> Text {
+    match self {
+      :damaged => "the bytes aren't a counter, or were cut short or changed on the way"
+      :unknown_format => "the counter is in a format that this version can't read"
+    }
+  }
+}
+
+// Counters with different hashes mustn't be merged, so a change of hash needs new tags.
+const sparse_tag: u8 = 1
+const packed_tag: u8 = 2
+
 // Returns a counter that has seen nothing. It allocates no memory until it does.
 pub fn Counter.new() -> Counter { Counter { form: :sparse(Sparse.new()) } }
 
@@ -76,6 +92,38 @@ pub fn Counter.registers(self) -> List<u8> {
   match @form {
     :sparse(list) => unpack(pack(list.fingerprints))
     :packed(registers) => unpack(registers)
+  }
+}
+
+// Writes the counter in at most 12,293 bytes, to be saved or sent to another bot: a tag for its
+// form, its fingerprints or its registers, and then the XXH32 of all that, in little-endian order.
+pub fn Counter.to_bytes(self) -> List<u8> {
+  var bytes = List<u8>()
+  match @form {
+    :sparse(list) => {
+      bytes.push(sparse_tag)
+      list.write_to(edit bytes)
+    }
+    :packed(registers) => {
+      bytes.push(packed_tag)
+      registers.write_to(edit bytes)
+    }
+  }
+
+  // No merge ever lowers a register, so one flipped bit would spoil the swarm's count for good.
+  bytes.put_le32(xxh.xxh32(bytes))
+  bytes
+}
+
+// Reads what `to_bytes` wrote.
+pub fn Counter.from_bytes(bytes: [u8]) -> Counter fails Unreadable {
+  end = bytes.size - 4
+  if end < 1 or bytes.load_le32(end) != xxh.xxh32(bytes[..end]) { fail :damaged }
+  body = bytes[1..end]
+  match bytes[0] {
+    situations.sparse_tag => Counter { form: :sparse(Sparse.from_bytes(body) else fail :damaged) }
+    situations.packed_tag => Counter { form: :packed(Packed.from_bytes(body) else fail :damaged) }
+    else => fail :unknown_format
   }
 }
 

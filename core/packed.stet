@@ -12,6 +12,16 @@ pub Packed is Equal
 
 pub fn Packed.new() -> Packed { Packed { bytes: Box.of([u8(0); packed_bytes]) } }
 
+// Returns none if the bytes aren't the right size.
+pub fn Packed.from_bytes(bytes: [u8]) -> Packed? {
+  if bytes.size != packed_bytes { return none }
+  var registers = Packed.new()
+  registers.bytes.value[..].copy_from(bytes)
+  registers
+}
+
+pub fn Packed.write_to(self, edit out: List<u8>) { out.extend(@bytes.value) }
+
 pub inline fn Packed.get(self, register: Register) -> Rank {
   (at, shift) = locate(register)
   u8((@bytes.value.load_le16(at) >> shift) & 63)

@@ -14,6 +14,19 @@ pub Sparse is Equal
 
 pub fn Sparse.new() -> Sparse { Sparse {} }
 
+// Returns none unless the bytes are rising little-endian fingerprints, and few enough for a list.
+pub fn Sparse.from_bytes(bytes: [u8]) -> Sparse? {
+  if bytes.size % 4 != 0 or bytes.size / 4 > max_sparse_size { return none }
+  fingerprints = bytes.load_le32s(each => each)
+  for at in 1..fingerprints.size {
+    if fingerprints[at - 1] >= fingerprints[at] { return none }
+  }
+
+  Sparse { fingerprints }
+}
+
+pub fn Sparse.write_to(self, edit out: List<u8>) { out.put_le32s(@fingerprints, each => each) }
+
 // Adds a fingerprint if it's new. Returns false, and changes nothing, if there's no room for it.
 pub inline fn Sparse.add(edit self, fingerprint: u32) -> Bool {
   at = position_of(fingerprint, @fingerprints)

@@ -1,0 +1,72 @@
+import situations { Counter }
+import xxh
+
+fn counter_of_size(count: Size) -> Counter {
+  var counter = Counter.new()
+  for id in 0..count { counter.add_id(u64(id)) }
+  counter
+}
+
+fn with_checksum(take bytes: List<u8>) -> List<u8> {
+  bytes.put_le32(xxh.xxh32(bytes))
+  bytes
+}
+
+test "the format, worked by hand" {
+  expect Counter.new().to_bytes() == with_checksum([1])
+
+  // Id 0 has the hash 0xe220a839…, whose top 26 bits are kept. Its rank is 3.
+  expect counter_of_size(1).to_bytes() == with_checksum([1, 0x03, 0xa8, 0x20, 0xe2])
+  grown = counter_of_size(4000).to_bytes()
+  expect grown.size == 12_293 and grown[0] == 2
+}
+
+test "a counter reads back as itself, and carries on counting" {
+  for count in [0, 1, 100, 3072, 3073, 20_000] {
+    var arrived = Counter.from_bytes(counter_of_size(count).to_bytes())
+    expect arrived == counter_of_size(count)
+    arrived.add_id(u64(count))
+    expect arrived == counter_of_size(count + 1)
+  }
+}
+
+test "bytes that are cut short or have a bit flipped are refused" {
+  for count in [0, 20, 4000] {
+    var bytes = counter_of_size(count).to_bytes()
+    for at in 0..bytes.size {
+      expect Counter.from_bytes(bytes[..at]) fails :damaged
+      bytes[at] ^= u8(1) << (at % 8)
+      expect Counter.from_bytes(bytes) fails :damaged
+      bytes[at] ^= u8(1) << (at % 8)
+    }
+  }
+}
+
+test "a good checksum doesn't excuse a malformed counter" {
+  var too_long: List<u8> = [1]
+  for n in u32(1)..=3073 { too_long.put_le32(n) }
+  malformed: List<List<u8>> = [
+    [],
+    [1, 7],
+    [1, 2, 0, 0, 0, 1, 0, 0, 0],
+    [1, 2, 0, 0, 0, 2, 0, 0, 0],
+    too_long,
+    [2] + List.filled(12_287, u8(1)),
+    [2] + List.filled(12_289, u8(1)),
+  ]
+
+  for bytes in malformed {
+    expect Counter.from_bytes(with_checksum(bytes)) fails :damaged
+  }
+
+  expect Counter.from_bytes(with_checksum([3])) fails :unknown_format
+}
+
+test "any registers that are accepted can be estimated, merged and written back" (fill: u8) {
+  bytes = with_checksum([2] + List.filled(12_288, fill))
+  var counter = Counter.from_bytes(bytes)
+  expect counter.to_bytes() == bytes
+  before = counter.estimate()
+  counter.merge(counter_of_size(10))
+  expect counter.estimate() >= before >= 3073
+}
