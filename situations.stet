@@ -46,8 +46,26 @@ pub fn Counter.add(edit self, situation: [u8]) { @add_hash(xxh.xxh64(situation))
 
 // Counts a situation that's described by a number, such as a packed state or a Zobrist hash. The
 // number needn't look random. A situation that's also given to `add` is counted twice.
-pub inline fn Counter.add_id(edit self, situation: u64) {
-  @add_hash(splitmix.mix(situation +% splitmix.increment))
+pub inline fn Counter.add_id(edit self, situation: u64) { @add_hash(hash_of_id(situation)) }
+
+// A situation's id, and the position of the counter that should count it.
+pub data Sighting { counter: Size, id: u64 }
+
+// How many sightings ahead `add_sightings` asks for memory.
+const lookahead = 16
+
+// Does the same as calling `add_id` for each sighting. It's faster when sightings hop among
+// thousands of counters, since it can wait for the memory of several at once.
+pub fn add_sightings(edit counters: [Counter], sightings: [Sighting]) {
+  require sightings.all(sighting => sighting.counter < counters.size)
+
+  for at, sighting in sightings {
+    if sightings.get(at + lookahead) is some(coming) {
+      counters[coming.counter].prefetch(hash_of_id(coming.id))
+    }
+
+    counters[sighting.counter].add_id(sighting.id)
+  }
 }
 
 // Makes this the counter that it would be if it had also seen all that the other has.
@@ -124,6 +142,15 @@ pub fn Counter.from_bytes(bytes: [u8]) -> Counter fails Unreadable {
     situations.sparse_tag => Counter { form: :sparse(Sparse.from_bytes(body) else fail :damaged) }
     situations.packed_tag => Counter { form: :packed(Packed.from_bytes(body) else fail :damaged) }
     else => fail :unknown_format
+  }
+}
+
+inline fn hash_of_id(id: u64) -> u64 { splitmix.mix(id +% splitmix.increment) }
+
+inline fn Counter.prefetch(self, hash: u64) {
+  match @form {
+    :sparse(list) => list.prefetch(of_hash(hash))
+    :packed(registers) => registers.prefetch(register_of(of_hash(hash)))
   }
 }
 

@@ -156,3 +156,19 @@ test "hashes that were crafted to share a register still count for what the list
   counter = counter_of(List.filled_by(4096, i => u64(i) << 38))
   expect not counter.is_sparse() and counter.estimate() == 3073
 }
+
+test "a batch of sightings does the same as adding each one" (seed: Int) {
+  var rng = random.new(seed)
+  for count in [0, 1, 16, 17, 12_000] {
+    // Counter 0 gets most of them, so in the longest batch it grows while the others stay sparse.
+    sightings = List.filled_by(count, _ => Sighting {
+      counter: if rng.chance(0.5) { 0 } else { rng.below(3) },
+      id: u64(rng.below(10_000)),
+    })
+
+    var batched = List.filled(4, Counter.new()), singly = List.filled(4, Counter.new())
+    add_sightings(edit batched, sightings)
+    for sighting in sightings { singly[sighting.counter].add_id(sighting.id) }
+    expect batched == singly
+  }
+}

@@ -1,7 +1,7 @@
 // Times a hundred million made-up sightings across 4,096 counters, one for each of 64 bots in each
 // of 64 levels. Then it checks the answers against the truth, and exits with 1 if any is off.
 
-import situations { Counter }
+import situations { Counter, Sighting }
 import splitmix
 
 const sighting_count = 100_000_000
@@ -11,13 +11,15 @@ const counter_count = bot_count * level_count
 
 // The levels' sizes rise evenly in scale from `smallest` to `largest`. A bot reports `stay`
 // sightings in one level, and then the turn passes to any bot in any level.
-data Load { name: Text, smallest: F64, largest: F64, stay: Int }
+data Load { name: Text, smallest: F64, largest: F64 = 4e6, stay: Int = 1, is_batched: Bool = false }
 
 const loads: List<Load> = [
-  Load { name: "mixed levels, 5,000 at a time", smallest: 10.0, largest: 4e6, stay: 5000 },
-  Load { name: "mixed levels, one at a time", smallest: 10.0, largest: 4e6, stay: 1 },
-  // Every counter fills its list and grows, and nearly every sighting misses the cache.
-  Load { name: "huge levels, one at a time", smallest: 1e6, largest: 4e6, stay: 1 },
+  Load { name: "mixed levels, staying, add_id", smallest: 10.0, stay: 5000 },
+  Load { name: "mixed levels, hopping, add_sightings", smallest: 10.0, is_batched: true },
+  // In these two, every counter fills its list and grows, and nearly every sighting misses the
+  // cache.
+  Load { name: "huge levels, hopping, add_id", smallest: 1e6 },
+  Load { name: "huge levels, hopping, add_sightings", smallest: 1e6, is_batched: true },
 ]
 
 fn Load.level_size(self, level: Int) -> Int {
@@ -48,7 +50,21 @@ fn timed<T>(label: Str, work: fn() -> T) -> T {
 
 fn absorb(load: Load) -> List<Counter> {
   var counters = List.filled(counter_count, Counter.new())
-  load.play((at, situation) => counters[at].add_id(id_of(at % level_count, situation)))
+  if not load.is_batched {
+    load.play((at, situation) => counters[at].add_id(id_of(at % level_count, situation)))
+    return counters
+  }
+
+  var batch = List<Sighting>()
+  load.play((at, situation) => {
+    batch.push(Sighting { counter: at, id: id_of(at % level_count, situation) })
+    if batch.size == 1024 {
+      situations.add_sightings(edit counters, batch)
+      batch.clear()
+    }
+  })
+
+  situations.add_sightings(edit counters, batch)
   counters
 }
 

@@ -45,6 +45,11 @@ pub inline fn Packed.raise(edit self, register: Register, rank: Rank) {
   @bytes.value.store_le16(at, window ^ ((held ^ max(held, u16(rank))) << shift))
 }
 
+// Starts loading a register into the processor's cache.
+pub inline fn Packed.prefetch(self, register: Register) {
+  @bytes.value.prefetch(locate(register).0)
+}
+
 pub fn Packed.add_all(edit self, fingerprints: [u32]) {
   for each in fingerprints { @raise(register_of(each), rank_of(each)) }
 }

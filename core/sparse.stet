@@ -40,6 +40,12 @@ pub inline fn Sparse.add(edit self, fingerprint: u32) -> Bool {
   true
 }
 
+// Starts loading the part of the list that a search for this fingerprint is likely to read.
+pub inline fn Sparse.prefetch(self, fingerprint: u32) {
+  guess = expected_in(fingerprint, @fingerprints.size)
+  for line in -2..=2 { @fingerprints.prefetch(guess + line * 16) }
+}
+
 // Adds the other list's fingerprints. Returns false, and changes nothing, if they don't all fit.
 pub fn Sparse.merge(edit self, other: Sparse) -> Bool {
   var both = union(@fingerprints, other.fingerprints)
@@ -84,8 +90,8 @@ inline fn position_of(fingerprint: u32, sorted: [u32]) -> Size {
   size = sorted.size
   if size <= window { return count_below(fingerprint, sorted) }
 
-  guess = (Int(fingerprint) * size) >> 32
-  corrected = guess + (((Int(fingerprint) - sorted[guess]) * size) >> 32)
+  guess = expected_in(fingerprint, size)
+  corrected = guess + expected_in(Int(fingerprint) - sorted[guess], size)
   start = (corrected - window / 2).clamp(0, size - window)
   below = count_below(fingerprint, sorted[start..start + window])
   if (below > 0 or start == 0) and (below < window or start == size - window) {
@@ -94,6 +100,9 @@ inline fn position_of(fingerprint: u32, sorted: [u32]) -> Size {
     sorted.partition_point(each => each < fingerprint)
   }
 }
+
+// Returns how many of `size` evenly spread fingerprints are expected in a span of values.
+inline fn expected_in(span: Int, size: Size) -> Int { (span * size) >> 32 }
 
 // This has no branches, and is vectorized.
 inline fn count_below(fingerprint: u32, few: [u32]) -> Size {
