@@ -10,7 +10,11 @@ pub type Packed { bytes: Box<[u8; packed_bytes]> }
 
 pub Packed is Equal
 
-pub fn Packed.new() -> Packed { Packed { bytes: Box.of([u8(0); packed_bytes]) } }
+pub fn Packed.new() -> Packed {
+  claim every register: Register { result.get(register) == 0 }
+
+  Packed { bytes: Box.of([u8(0); packed_bytes]) }
+}
 
 // Returns none if the bytes aren't the right size.
 pub fn Packed.from_bytes(bytes: [u8]) -> Packed? {
@@ -37,6 +41,9 @@ pub inline fn Packed.each(self, visit: fn(Rank)) {
 
 // Sets a register to the rank, unless it already holds a higher one.
 pub inline fn Packed.raise(edit self, register: Register, rank: Rank) {
+  claim @get(register) == max((old self).get(register), rank)
+  claim every other: Register { other == register or @get(other) == (old self).get(other) }
+
   // This writes even if nothing changes. A branch would have to wait for a load that often misses
   // the cache, and is hard to predict until the counter has seen a great deal.
   (at, shift) = locate(register)
@@ -76,6 +83,8 @@ const top_bits: u64 = 0x8208_2082_0820
 
 // Takes two words of eight registers, and returns the higher of each pair.
 inline fn max_of_eight(a: u64, b: u64) -> u64 {
+  claim every place in 0..8 { field(result, place) == max(field(a, place), field(b, place)) } by bits
+
   // This compares the low five bits of every pair at once. The top bit that's lent to `a` stops a
   // borrow from reaching the next register, and is still there if `a` was at least as high.
   low_bits_win = (a | top_bits) -% (b & ~top_bits)
@@ -91,3 +100,5 @@ inline fn locate(register: Register) -> (Int, Int) {
   second_pair = (register >> 1) & 1
   ((register >> 2) * 3 + second_pair, second_pair * 4 + (register & 1) * 6)
 }
+
+spec fn field(word: u64, place: Int) -> u64 { (word >> (place * 6)) & 63 }
