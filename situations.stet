@@ -11,7 +11,7 @@ pub module
 import splitmix
 import xxh
 import ./core/estimator
-import ./core/fingerprint { of_hash, rank_of, register_count, register_of }
+import ./core/fingerprint { Register, highest_rank, of_hash, rank_of, register_count, register_of }
 import ./core/packed { Packed, packed_bytes }
 import ./core/sparse { Sparse, max_sparse_size }
 
@@ -39,7 +39,11 @@ const sparse_tag: u8 = 1
 const packed_tag: u8 = 2
 
 // Returns a counter that has seen nothing. It allocates no memory until it does.
-pub fn Counter.new() -> Counter { Counter { form: :sparse(Sparse.new()) } }
+pub fn Counter.new() -> Counter {
+  claim every register: Register { result.rank_in(register) == 0 }
+
+  Counter { form: :sparse(Sparse.new()) }
+}
 
 // Counts a situation that's described by text or bytes.
 pub fn Counter.add(edit self, situation: [u8]) { @add_hash(xxh.xxh64(situation)) }
@@ -70,6 +74,10 @@ pub fn add_sightings(edit counters: [Counter], sightings: [Sighting]) {
 
 // Makes this the counter that it would be if it had also seen all that the other has.
 pub fn Counter.merge(edit self, other: Counter) {
+  claim every register: Register {
+    @rank_in(register) == max((old self).rank_in(register), other.rank_in(register))
+  }
+
   match edit @form {
     :packed(registers) => add_to(edit registers, other.form)
     :sparse(list) => {
@@ -99,6 +107,8 @@ pub fn Counter.is_sparse(self) -> Bool { @form is :sparse(_) }
 
 // Returns the most memory that the counter has allocated, which is never more than 12,288 bytes.
 pub fn Counter.heap_bytes(self) -> Int {
+  claim result <= 12_288
+
   match @form {
     :sparse(list) => list.heap_bytes()
     :packed(_) => packed_bytes
@@ -107,6 +117,9 @@ pub fn Counter.heap_bytes(self) -> Int {
 
 // Returns the 16,384 registers, a byte each. For a sparse counter, they're what it would grow into.
 pub fn Counter.registers(self) -> List<u8> {
+  claim result.size == register_count
+  claim every register: Register { result[register] == @rank_in(register) }
+
   match @form {
     :sparse(list) => unpack(pack(list.fingerprints))
     :packed(registers) => unpack(registers)
@@ -155,6 +168,10 @@ inline fn Counter.prefetch(self, hash: u64) {
 }
 
 inline fn Counter.add_hash(edit self, hash: u64) {
+  claim every register: Register {
+    @rank_in(register) == max((old self).rank_in(register), highest_rank([of_hash(hash)], register))
+  }
+
   fingerprint = of_hash(hash)
   match edit @form {
     :packed(registers) => registers.raise(register_of(fingerprint), rank_of(fingerprint))
@@ -179,4 +196,12 @@ fn pack(fingerprints: [u32]) -> Packed {
 
 fn unpack(registers: Packed) -> List<u8> {
   List.filled_by(register_count, i => u8(registers.get(i)))
+}
+
+// What a register holds, in either form. The claims above are written in terms of this.
+spec fn Counter.rank_in(self, register: Register) -> Int {
+  match @form {
+    :sparse(list) => highest_rank(list.fingerprints, register)
+    :packed(registers) => Int(registers.get(register))
+  }
 }

@@ -26,3 +26,16 @@ pub inline fn of_hash(hash: u64) -> u32 {
 pub inline fn register_of(fingerprint: u32) -> Register { Int(fingerprint >> 18) }
 
 pub inline fn rank_of(fingerprint: u32) -> Rank { u8(fingerprint & 63) }
+
+// What a register holds once it has seen these fingerprints: the highest rank of those that fall in
+// it, or 0 if none does.
+pub spec fn highest_rank(fingerprints: [u32], register: Register) -> Int {
+  claim result >= 0
+  claim every each in fingerprints { register_of(each) != register or rank_of(each) <= result }
+  claim result == 0
+    or any each in fingerprints { register_of(each) == register and rank_of(each) == result }
+
+  last = fingerprints.last() else return 0
+  before = highest_rank(fingerprints[..fingerprints.size - 1], register)
+  if register_of(last) == register { max(before, Int(rank_of(last))) } else { before }
+}

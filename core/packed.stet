@@ -1,9 +1,14 @@
 // 16,384 registers of six bits each, in 12,288 bytes. Register i is bits 6i to 6i + 5, counting
 // from the lowest bit of the first byte.
 
-import ./fingerprint { Rank, Register, rank_of, register_count, register_of }
+import ./fingerprint { Rank, Register, highest_rank, rank_of, register_count, register_of }
 
 pub const packed_bytes = register_count * 6 / 8
+
+// Eight registers fill six bytes, and can be handled together in one word.
+const group_count = register_count / 8
+
+type Group = Int where 0 <= it < group_count
 
 // The array's size is part of its type, so no index into it needs a check at run time.
 pub type Packed { bytes: Box<[u8; packed_bytes]> }
@@ -33,8 +38,8 @@ pub inline fn Packed.get(self, register: Register) -> Rank {
 
 // Visits every register's rank, in order.
 pub inline fn Packed.each(self, visit: fn(Rank)) {
-  for group in 0..register_count / 8 {
-    eight = load_eight(@bytes.value, group * 6)
+  for group in 0..group_count {
+    eight = @load_eight(group)
     for place in 0..8 { visit(u8((eight >> (place * 6)) & 63)) }
   }
 }
@@ -58,24 +63,55 @@ pub inline fn Packed.prefetch(self, register: Register) {
 }
 
 pub fn Packed.add_all(edit self, fingerprints: [u32]) {
-  for each in fingerprints { @raise(register_of(each), rank_of(each)) }
+  claim every register: Register {
+    @get(register) == max(Int((old self).get(register)), highest_rank(fingerprints, register))
+  }
+
+  for at, each in fingerprints {
+    invariant every register: Register {
+      @get(register)
+        == max(Int((old self).get(register)), highest_rank(fingerprints[..at], register))
+    }
+
+    @raise(register_of(each), rank_of(each))
+  }
 }
 
 // Raises each register to the other's, eight at a time.
 pub fn Packed.merge(edit self, other: Packed) {
-  for group in 0..register_count / 8 {
-    at = group * 6
-    higher = max_of_eight(load_eight(@bytes.value, at), load_eight(other.bytes.value, at))
-    @bytes.value.store_le32(at, u32.wrap(higher))
-    @bytes.value.store_le16(at + 4, u16.wrap(higher >> 32))
+  claim every register: Register {
+    @get(register) == max((old self).get(register), other.get(register))
+  }
+
+  for group in 0..group_count {
+    invariant every register: Register {
+      @get(register)
+        == if register < group * 8 {
+          max((old self).get(register), other.get(register))
+        } else {
+          (old self).get(register)
+        }
+    }
+
+    @store_eight(group, max_of_eight(@load_eight(group), other.load_eight(group)))
   }
 }
 
-// Returns the eight registers that start at this byte, in the low 48 bits of a word.
-inline fn load_eight(bytes: [u8], at: Size) -> u64 {
-  require at + 6 <= bytes.size
+// Returns a group's eight registers, in the low 48 bits of a word.
+inline fn Packed.load_eight(self, group: Group) -> u64 {
+  claim every place in 0..8 { field(result, place) == @get(group * 8 + place) }
 
-  u64(bytes.load_le32(at)) | (u64(bytes.load_le16(at + 4)) << 32)
+  at = group * 6
+  u64(@bytes.value.load_le32(at)) | (u64(@bytes.value.load_le16(at + 4)) << 32)
+}
+
+inline fn Packed.store_eight(edit self, group: Group, eight: u64) {
+  claim every place in 0..8 { @get(group * 8 + place) == field(eight, place) }
+  claim every other: Register { other / 8 == group or @get(other) == (old self).get(other) }
+
+  at = group * 6
+  @bytes.value.store_le32(at, u32.wrap(eight))
+  @bytes.value.store_le16(at + 4, u16.wrap(eight >> 32))
 }
 
 // The top bit of each of eight registers.
@@ -83,7 +119,9 @@ const top_bits: u64 = 0x8208_2082_0820
 
 // Takes two words of eight registers, and returns the higher of each pair.
 inline fn max_of_eight(a: u64, b: u64) -> u64 {
-  claim every place in 0..8 { field(result, place) == max(field(a, place), field(b, place)) } by bits
+  claim every place in 0..8 {
+    field(result, place) == max(field(a, place), field(b, place))
+  } by bits
 
   // This compares the low five bits of every pair at once. The top bit that's lent to `a` stops a
   // borrow from reaching the next register, and is still there if `a` was at least as high.

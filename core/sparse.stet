@@ -9,6 +9,7 @@ pub const max_sparse_size = packed_bytes / 4
 const window = 32
 
 pub type Sparse { pub readonly fingerprints: List<u32> = [] }
+  claim is_rising(@fingerprints) and @fingerprints.size <= max_sparse_size
 
 pub Sparse is Equal
 
@@ -29,6 +30,17 @@ pub fn Sparse.write_to(self, edit out: List<u8>) { out.put_le32s(@fingerprints, 
 
 // Adds a fingerprint if it's new. Returns false, and changes nothing, if there's no room for it.
 pub inline fn Sparse.add(edit self, fingerprint: u32) -> Bool {
+  spec before = old @fingerprints
+
+  claim result == (before.size < max_sparse_size or before.has(fingerprint))
+  claim if result {
+    every each: u32 {
+      @fingerprints.has(each) == (before.has(each) or each == fingerprint)
+    }
+  } else {
+    @fingerprints == before
+  }
+
   at = position_of(fingerprint, @fingerprints)
   size = @fingerprints.size
   if at < size and @fingerprints[at] == fingerprint { return true }
@@ -48,6 +60,16 @@ pub inline fn Sparse.prefetch(self, fingerprint: u32) {
 
 // Adds the other list's fingerprints. Returns false, and changes nothing, if they don't all fit.
 pub fn Sparse.merge(edit self, other: Sparse) -> Bool {
+  spec before = old @fingerprints
+
+  claim if result {
+    every each: u32 {
+      @fingerprints.has(each) == (before.has(each) or other.fingerprints.has(each))
+    }
+  } else {
+    @fingerprints == before
+  }
+
   var both = union(@fingerprints, other.fingerprints)
   if both.size > max_sparse_size { return false }
   both.shrink_to_fit()
@@ -66,9 +88,23 @@ inline fn room_for(size: Size) -> Int {
 
 // Merges two sorted lists, and keeps one of any fingerprint that's in both.
 fn union(left: [u32], right: [u32]) -> List<u32> {
+  proved require is_rising(left), is_rising(right)
+
+  claim is_rising(result)
+  claim every each: u32 { result.has(each) == (left.has(each) or right.has(each)) }
+
   var both = List<u32>(), i = 0, j = 0
   both.reserve_exact(left.size + right.size)
   while i < left.size and j < right.size {
+    invariant is_rising(both)
+    invariant every each in both {
+      (i == left.size or each < left[i]) and (j == right.size or each < right[j])
+    }
+
+    invariant every each: u32 {
+      both.has(each) == (left[..i].has(each) or right[..j].has(each))
+    }
+
     // Which side comes next is a coin toss, so this doesn't branch on it.
     (a, b) = (left[i], right[j])
     both.push(min(a, b))
@@ -87,6 +123,10 @@ fn union(left: [u32], right: [u32]) -> List<u32> {
 // spread evenly, so a value says roughly where it belongs, and what's found there says how far off
 // that guess was. A window around the corrected guess nearly always holds the place.
 inline fn position_of(fingerprint: u32, sorted: [u32]) -> Size {
+  proved require is_rising(sorted)
+
+  claim splits(sorted, result, fingerprint)
+
   size = sorted.size
   if size <= window { return count_below(fingerprint, sorted) }
 
@@ -107,8 +147,27 @@ inline fn expected_in(span: Int, size: Size) -> Int { (span * size) >> 32 }
 // This has no branches, and is vectorized.
 inline fn count_below(fingerprint: u32, few: [u32]) -> Size {
   require few.size <= window
+  proved require is_rising(few)
+
+  claim splits(few, result, fingerprint)
 
   var count = u32(0)
-  for each in few { count += u32(Int(each < fingerprint)) }
+  for at, each in few {
+    invariant count <= at and every i in 0..at { (few[i] < fingerprint) == (i < count) }
+
+    count += u32(Int(each < fingerprint))
+  }
+
   count
+}
+
+spec fn is_rising(fingerprints: [u32]) -> Bool {
+  every j in 0..fingerprints.size {
+    every i in 0..j { fingerprints[i] < fingerprints[j] }
+  }
+}
+
+// Whether the first `count` items are just those that are less than the fingerprint.
+spec fn splits(sorted: [u32], count: Int, fingerprint: u32) -> Bool {
+  count <= sorted.size and every i, each in sorted { (each < fingerprint) == (i < count) }
 }
