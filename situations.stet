@@ -8,6 +8,9 @@
 
 pub module
 
+// Every index, shift and sum here and in core/ has to be proved safe.
+must not panic
+
 import splitmix
 import xxh
 import ./core/estimator
@@ -46,11 +49,19 @@ pub fn Counter.new() -> Counter {
 }
 
 // Counts a situation that's described by text or bytes.
-pub fn Counter.add(edit self, situation: [u8]) { @add_hash(xxh.xxh64(situation)) }
+pub fn Counter.add(edit self, situation: [u8]) {
+  claim @is_raised_from(old self, xxh.xxh64(situation))
+
+  @add_hash(xxh.xxh64(situation))
+}
 
 // Counts a situation that's described by a number, such as a packed state or a Zobrist hash. The
 // number needn't look random. A situation that's also given to `add` is counted twice.
-pub inline fn Counter.add_id(edit self, situation: u64) { @add_hash(hash_of_id(situation)) }
+pub inline fn Counter.add_id(edit self, situation: u64) {
+  claim @is_raised_from(old self, hash_of_id(situation))
+
+  @add_hash(hash_of_id(situation))
+}
 
 // A situation's id, and the position of the counter that should count it.
 pub data Sighting { counter: Size, id: u64 }
@@ -158,7 +169,7 @@ pub fn Counter.from_bytes(bytes: [u8]) -> Counter fails Unreadable {
   }
 }
 
-inline fn hash_of_id(id: u64) -> u64 { splitmix.mix(id +% splitmix.increment) }
+internal inline fn hash_of_id(id: u64) -> u64 { splitmix.mix(id +% splitmix.increment) }
 
 inline fn Counter.prefetch(self, hash: u64) {
   match @form {
@@ -168,9 +179,7 @@ inline fn Counter.prefetch(self, hash: u64) {
 }
 
 inline fn Counter.add_hash(edit self, hash: u64) {
-  claim every register: Register {
-    @rank_in(register) == max((old self).rank_in(register), highest_rank([of_hash(hash)], register))
-  }
+  claim @is_raised_from(old self, hash)
 
   fingerprint = of_hash(hash)
   match edit @form {
@@ -199,9 +208,17 @@ fn unpack(registers: Packed) -> List<u8> {
 }
 
 // What a register holds, in either form. The claims above are written in terms of this.
-spec fn Counter.rank_in(self, register: Register) -> Int {
+internal spec fn Counter.rank_in(self, register: Register) -> Int {
   match @form {
     :sparse(list) => highest_rank(list.fingerprints, register)
     :packed(registers) => Int(registers.get(register))
+  }
+}
+
+// Whether the registers are the earlier counter's, with just the hash's register raised to its
+// rank.
+spec fn Counter.is_raised_from(self, earlier: Counter, hash: u64) -> Bool {
+  every register: Register {
+    @rank_in(register) == max(earlier.rank_in(register), highest_rank([of_hash(hash)], register))
   }
 }

@@ -18,6 +18,11 @@ pub type Register = Int where 0 <= it < register_count
 pub type Rank = u8 where it < 64
 
 pub inline fn of_hash(hash: u64) -> u32 {
+  spec rest = hash % (1 << 50)
+
+  claim register_of(result) == Int(hash >> 50)
+  claim if rest == 0 { rank_of(result) == 51 } else { rest >> (50 - rank_of(result)) == 1 }
+
   // The 1 that follows the 50 bits stops the count of zeros at their end.
   rank = ((hash <<% register_bits) | (1 << (register_bits - 1))).leading_zeros() + 1
   (u32(hash >> 38) << 6) | u32(rank)

@@ -123,7 +123,7 @@ fn union(left: [u32], right: [u32]) -> List<u32> {
 // spread evenly, so a value says roughly where it belongs, and what's found there says how far off
 // that guess was. A window around the corrected guess nearly always holds the place.
 inline fn position_of(fingerprint: u32, sorted: [u32]) -> Size {
-  proved require is_rising(sorted)
+  proved require is_rising(sorted), sorted.size <= max_sparse_size
 
   claim splits(sorted, result, fingerprint)
 
@@ -142,7 +142,11 @@ inline fn position_of(fingerprint: u32, sorted: [u32]) -> Size {
 }
 
 // Returns how many of `size` evenly spread fingerprints are expected in a span of values.
-inline fn expected_in(span: Int, size: Size) -> Int { (span * size) >> 32 }
+inline fn expected_in(span: Int, size: Size) -> Int {
+  proved require -(1 << 32) < span < 1 << 32, size <= max_sparse_size
+
+  (span * size) >> 32
+}
 
 // This has no branches, and is vectorized.
 inline fn count_below(fingerprint: u32, few: [u32]) -> Size {
