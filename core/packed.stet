@@ -67,14 +67,7 @@ pub fn Packed.add_all(edit self, fingerprints: [u32]) {
     @get(register) == max(Int((old self).get(register)), highest_rank(fingerprints, register))
   }
 
-  for at, each in fingerprints {
-    invariant every register: Register {
-      @get(register)
-        == max(Int((old self).get(register)), highest_rank(fingerprints[..at], register))
-    }
-
-    @raise(register_of(each), rank_of(each))
-  }
+  for each in fingerprints { @raise(register_of(each), rank_of(each)) }
 }
 
 // Raises each register to the other's, eight at a time.

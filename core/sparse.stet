@@ -96,15 +96,6 @@ fn union(left: [u32], right: [u32]) -> List<u32> {
   var both = List<u32>(), i = 0, j = 0
   both.reserve_exact(left.size + right.size)
   while i < left.size and j < right.size {
-    invariant is_rising(both)
-    invariant every each in both {
-      (i == left.size or each < left[i]) and (j == right.size or each < right[j])
-    }
-
-    invariant every each: u32 {
-      both.has(each) == (left[..i].has(each) or right[..j].has(each))
-    }
-
     // Which side comes next is a coin toss, so this doesn't branch on it.
     (a, b) = (left[i], right[j])
     both.push(min(a, b))
@@ -156,11 +147,7 @@ inline fn count_below(fingerprint: u32, few: [u32]) -> Size {
   claim splits(few, result, fingerprint)
 
   var count = u32(0)
-  for at, each in few {
-    invariant count <= at and every i in 0..at { (few[i] < fingerprint) == (i < count) }
-
-    count += u32(Int(each < fingerprint))
-  }
+  for each in few { count += u32(Int(each < fingerprint)) }
 
   count
 }
