@@ -70,3 +70,8 @@ test "any registers that are accepted can be estimated, merged and written back"
   counter.merge(counter_of_size(10))
   expect counter.estimate() >= before >= 3073
 }
+
+test "a refusal says what's wrong" {
+  expect "{situations.Unreadable.damaged}".contains("cut short or changed")
+  expect "{situations.Unreadable.unknown_format}".contains("this version can't read")
+}
