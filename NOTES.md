@@ -11,3 +11,9 @@
 5. Meeting a situation again never changes a counter, and meeting a new one never lowers its estimate.
 6. A barely used counter stays tiny, and no counter takes more than a dozen or so kilobytes.
 7. A counter that's sent to another bot arrives as the same counter, or is refused.
+
+## Other rules
+- A counter that has grown never estimates less than 3,073, since it's known to have seen that many.
+- An estimate too large for an Int is given as the largest Int. Only crafted input gets there.
+- In the list, two situations count as one if their hashes share the top 26 bits and the rank. About one full list in 15 has such a pair.
+- Bytes with a good checksum and an unknown tag fail with `unknown_format`, and all other bad bytes with `damaged`.

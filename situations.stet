@@ -100,7 +100,7 @@ pub fn Counter.merge(edit self, other: Counter) {
   }
 }
 
-// Returns about how many different situations the counter has seen. Up to 3,072 it's nearly always
+// Returns about how many different situations the counter has seen. Up to 3,072 it's usually
 // exact, and from there on its standard error is 0.8% or less.
 pub fn Counter.estimate(self) -> Int {
   match @form {
