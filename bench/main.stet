@@ -1,5 +1,6 @@
 // Times a hundred million made-up sightings across 4,096 counters, one for each of 64 bots in each
 // of 64 levels. Then it checks the answers against the truth, and exits with 1 if any is off.
+// Given words as arguments, it runs only the loads that have them all in their names.
 
 import situations { Counter, Sighting }
 import splitmix
@@ -113,6 +114,13 @@ fn run(load: Load) -> Bool {
 }
 
 fn main() -> u8 {
-  failures = loads.count(load => not run(load))
+  words = Env.args()
+  chosen = loads.filter(load => words.all(word => load.name.contains(word)))
+  if chosen.is_empty() {
+    Log.line("no load has all of those words in its name")
+    return 2
+  }
+
+  failures = chosen.count(load => not run(load))
   if failures == 0 { 0 } else { 1 }
 }
