@@ -11,6 +11,7 @@ pub module
 // Every index, shift and sum here and in core/ has to be proved safe.
 must not panic
 
+import hint
 import splitmix
 import xxh
 import ./core/estimator
@@ -43,14 +44,14 @@ const packed_tag: u8 = 2
 
 // Returns a counter that has seen nothing. It allocates no memory until it does.
 pub fn Counter.new() -> Counter {
-  claim every register: Register { result.rank_in(register) == 0 }
+  tested claim every register: Register { result.rank_in(register) == 0 }
 
   Counter { form: :sparse(Sparse.new()) }
 }
 
 // Counts a situation that's described by text or bytes.
 pub fn Counter.add(edit self, situation: [u8]) {
-  claim @is_raised_from(old self, xxh.xxh64(situation))
+  tested claim @is_raised_from(old self, xxh.xxh64(situation))
 
   @add_hash(xxh.xxh64(situation))
 }
@@ -58,7 +59,7 @@ pub fn Counter.add(edit self, situation: [u8]) {
 // Counts a situation that's described by a number, such as a packed state or a Zobrist hash. The
 // number needn't look random. A situation that's also given to `add` is counted twice.
 pub inline fn Counter.add_id(edit self, situation: u64) {
-  claim @is_raised_from(old self, hash_of_id(situation))
+  tested claim @is_raised_from(old self, hash_of_id(situation))
 
   @add_hash(hash_of_id(situation))
 }
@@ -85,7 +86,7 @@ pub fn add_sightings(edit counters: [Counter], sightings: [Sighting]) {
 
 // Makes this the counter that it would be if it had also seen all that the other has.
 pub fn Counter.merge(edit self, other: Counter) {
-  claim every register: Register {
+  tested claim every register: Register {
     @rank_in(register) == max((old self).rank_in(register), other.rank_in(register))
   }
 
@@ -93,7 +94,7 @@ pub fn Counter.merge(edit self, other: Counter) {
     :packed(registers) => add_to(edit registers, other.form)
     :sparse(list) => {
       if other.form is :sparse(theirs) and list.merge(theirs) { return }
-      var registers = pack(list.fingerprints)
+      var registers = pack(list.fingerprints())
       add_to(edit registers, other.form)
       @form = :packed(registers)
     }
@@ -104,7 +105,7 @@ pub fn Counter.merge(edit self, other: Counter) {
 // exact, and from there on its standard error is 0.8% or less.
 pub fn Counter.estimate(self) -> Int {
   match @form {
-    :sparse(list) => list.fingerprints.size
+    :sparse(list) => Int(list.count)
     // A counter that has grown is known to have seen more than a list holds, so growing never
     // lowers its estimate. Only situations that were crafted for their hashes can pass an Int.
     :packed(registers) => {
@@ -129,10 +130,10 @@ pub fn Counter.heap_bytes(self) -> Int {
 // Returns the 16,384 registers, a byte each. For a sparse counter, they're what it would grow into.
 pub fn Counter.registers(self) -> List<u8> {
   claim result.size == register_count
-  claim every register: Register { result[register] == @rank_in(register) }
+  tested claim every register: Register { result[register] == @rank_in(register) }
 
   match @form {
-    :sparse(list) => unpack(pack(list.fingerprints))
+    :sparse(list) => unpack(pack(list.fingerprints()))
     :packed(registers) => unpack(registers)
   }
 }
@@ -179,20 +180,26 @@ inline fn Counter.prefetch(self, hash: u64) {
 }
 
 inline fn Counter.add_hash(edit self, hash: u64) {
-  claim @is_raised_from(old self, hash)
+  tested claim @is_raised_from(old self, hash)
 
   fingerprint = of_hash(hash)
   match edit @form {
     :packed(registers) => registers.raise(register_of(fingerprint), rank_of(fingerprint))
-    :sparse(list) => if not list.add(fingerprint) {
-      @form = :packed(pack(list.fingerprints + [fingerprint]))
-    }
+    :sparse(list) => if not list.add(fingerprint) { @grow_with(fingerprint) }
   }
+}
+
+fn Counter.grow_with(edit self, fingerprint: u32) {
+  hint.no_inline()
+  var registers = Packed.new()
+  add_to(edit registers, @form)
+  registers.raise(register_of(fingerprint), rank_of(fingerprint))
+  @form = :packed(registers)
 }
 
 fn add_to(edit registers: Packed, form: Form) {
   match form {
-    :sparse(list) => registers.add_all(list.fingerprints)
+    :sparse(list) => registers.add_all(list.fingerprints())
     :packed(theirs) => registers.merge(theirs)
   }
 }
@@ -210,7 +217,7 @@ fn unpack(registers: Packed) -> List<u8> {
 // What a register holds, in either form. The claims above are written in terms of this.
 internal spec fn Counter.rank_in(self, register: Register) -> Int {
   match @form {
-    :sparse(list) => highest_rank(list.fingerprints, register)
+    :sparse(list) => highest_rank(list.fingerprints(), register)
     :packed(registers) => Int(registers.get(register))
   }
 }

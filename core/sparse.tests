@@ -2,30 +2,43 @@ import random
 
 fn sparse_from(fingerprints: [u32]) -> Sparse {
   var sparse = Sparse.new()
-  for fingerprint in fingerprints { expect sparse.add(fingerprint) }
+  for fingerprint in fingerprints {
+    // Only bytes, and so only a merge, can bring the value that marks a gap.
+    expect if fingerprint == gap { sparse.merge(Sparse.of([gap])) } else { sparse.add(fingerprint) }
+  }
+
   sparse
 }
 
 fn sorted_distinct(fingerprints: [u32]) -> List<u32> { Set.of(fingerprints).keys().sorted() }
 
 test "the list holds what was added, in order and once each" (fingerprints: List<u32>) {
-  expect sparse_from(fingerprints + fingerprints).fingerprints == sorted_distinct(fingerprints)
+  expect sparse_from(fingerprints + fingerprints).fingerprints() == sorted_distinct(fingerprints)
 }
 
-// The search guesses well only where fingerprints are spread evenly, but must be right anywhere.
-test "a search finds the place, however the fingerprints are bunched" (seed: Int) {
+// Homes are a good guess only where fingerprints are spread evenly, but a list must be right
+// anywhere. Those that are bunched at the top have to be moved down from their homes.
+fn expect_one_place_each(size: Size, seed: Int) {
   var rng = random.new(seed)
-  for (low, high) in [(1, 1 << 32), (1, 9000), (1 << 31, 3 << 30), ((1 << 32) - 9000, 1 << 32)] {
-    for size in [31, 32, 33, 200, 3072] {
-      sorted = sorted_distinct(List.filled_by(size, _ => u32(low + rng.below(high - low))))
-      for at, fingerprint in sorted {
-        expect position_of(fingerprint, sorted) == at
-        is_taken = at > 0 and sorted[at - 1] == fingerprint - 1
-        expect position_of(fingerprint - 1, sorted) == at - Int(is_taken)
-      }
+  for (low, high) in [(0, 1 << 32), (0, 9000), (1 << 31, 3 << 30), ((1 << 32) - 9000, 1 << 32)] {
+    fingerprints = List.filled_by(size, _ => u32(low + rng.below(high - low)))
+    sorted = sorted_distinct(fingerprints)
+    sparse = sparse_from(fingerprints + fingerprints)
+    expect sparse.fingerprints() == sorted and sparse == Sparse.of(sorted)
+  }
+}
 
-      expect position_of(0xffff_ffff, sorted) == sorted.count(each => each < 0xffff_ffff)
-    }
+test "each fingerprint is found and has one place, however they're bunched" (size: u8, seed: Int) {
+  expect_one_place_each(size, seed)
+}
+
+test "that holds in the longest list too" { expect_one_place_each(3072, each(0..3)) }
+
+test "at every size, adding gives the layout that reading does" {
+  var rng = random.new(1), sparse = Sparse.new()
+  while sparse.count < 3072 {
+    expect sparse.add(u32(rng.below(Int(gap))))
+    expect sparse == Sparse.of(sparse.fingerprints())
   }
 }
 
@@ -41,13 +54,17 @@ test room_for {
   1    => 4
   4    => 4
   5    => 8
-  2048 => 2048
-  2049 => 3072
+  8    => 16
+  12   => 16
+  13   => 24
+  19   => 32
+  1536 => 2048
+  1537 => 3072
   3072 => 3072
 }
 
 test "a merge gives the union" (ours: List<u32>, theirs: List<u32>, in_both: List<u32>) {
   var sparse = sparse_from(ours + in_both)
   expect sparse.merge(sparse_from(theirs + in_both))
-  expect sparse.fingerprints == sorted_distinct(ours + theirs + in_both)
+  expect sparse.fingerprints() == sorted_distinct(ours + theirs + in_both)
 }
