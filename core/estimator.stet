@@ -6,7 +6,7 @@
 // His correction for registers at the highest rank is left out. It matters from about 2^60 on.
 
 import ./fingerprint { max_rank, register_count }
-import ./packed { Packed }
+import ./packed { Packed, row_count }
 
 // This is 1 / (2 ln 2).
 const alpha = 0.7213475204444817
@@ -14,17 +14,63 @@ const alpha = 0.7213475204444817
 // A register of rank k weighs 2^-k. Weights are added exactly, as multiples of the smallest.
 const unit_weight = 1 << max_rank
 
-pub fn estimate(registers: Packed) -> F64 {
-  var empty = 0, weight = i128(0)
-  registers.each(rank => {
-    empty += Int(rank == 0)
-    weight += unit_weight >> rank
-  })
+// How many registers are empty, and what the others weigh.
+data Tally { empty: Int, weight: i128 }
 
+pub fn estimate(registers: Packed) -> F64 {
+  tally = tally_of_low_ranks(registers) else tally_of(registers)
   m = F64(register_count)
-  reached_weight = F64(weight - i128(empty) * unit_weight) / F64(unit_weight)
-  alpha * m * m / (reached_weight + m * sigma(F64(empty) / m))
+  reached_weight = F64(tally.weight) / F64(unit_weight)
+  alpha * m * m / (reached_weight + m * sigma(F64(tally.empty) / m))
 }
+
+fn tally_of(registers: Packed) -> Tally {
+  var empty = 0, weight = i128(0)
+  for row in 0..row_count {
+    for four in registers.load_row(row) {
+      for place in 0..4 {
+        rank = (four >> (place * 6)) & 63
+        empty += Int(rank == 0)
+        weight += unit_weight >> rank
+      }
+    }
+  }
+
+  Tally { empty, weight: weight - i128(empty) * unit_weight }
+}
+
+// Up to this rank, the weights of four registers can be added in 32 bits. It takes some 500
+// million situations to pass it.
+const max_low_rank = 29
+
+// A word with 1 in each of its four registers, and one with the top bit of each.
+const ones: u32 = 0x04_1041
+const top_bits = ones * 32
+
+// Does what `tally_of` does, in vectors. Returns none if any rank is too high for that.
+simd fn tally_of_low_ranks(registers: Packed) -> Tally? {
+  var reached = u32(0), weight = 0, too_high = u32(0)
+  for row in 0..row_count {
+    fours = registers.load_row(row)
+    for k in 0..16 {
+      four = fours[k]
+      weight += Int(
+        low_weight(four) + low_weight(four >> 6) + low_weight(four >> 12) + low_weight(four >> 18)
+      )
+
+      // Adding 32 - n to a low rank sets its top bit just if it's n or more.
+      reached += u32(((four + ones * 31) & top_bits).count_ones())
+      too_high |= four | (four + ones * (31 - max_low_rank))
+    }
+  }
+
+  if too_high & top_bits != 0 { return none }
+  empty = register_count - Int(reached)
+  Tally { empty, weight: i128(weight - (empty << max_low_rank)) << (max_rank - max_low_rank) }
+}
+
+// Returns the weight of a word's first register, if that has a low rank.
+inline fn low_weight(four: u32) -> u32 { u32(1 << max_low_rank) >> (four & 31) }
 
 // Returns x + x^2 + 2x^4 + 4x^8 + …, which is what the empty registers weigh when x is their share.
 // Even if just one register has been reached, the terms after these are too small to change an F64.

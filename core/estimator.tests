@@ -33,3 +33,18 @@ test "it's unbiased from ten thousand to a million billion" {
     expect (estimate(registers) / count - 1.0).abs() < 0.002
   }
 }
+
+test "the tally in vectors is the plain one, and is only given up for a rank over 29" {
+  for around in [u8(0), 1, 29] {
+    for rank in u8(0)..64 {
+      for register in [0, 1, 2, 3, 16_383] {
+        var registers = Packed.new()
+        for other in max(register - 4, 0)..min(register + 4, 16_384) {
+          registers.raise(other, if other == register { rank } else { around })
+        }
+
+        expect tally_of_low_ranks(registers) == if rank <= 29 { tally_of(registers) } else { none }
+      }
+    }
+  }
+}

@@ -28,7 +28,12 @@ test "registers are laid out six bits apart, and read back" (seed: Int) {
   expect List.filled_by(register_count, register => packed.get(register)) == ranks
 
   var visited = List<Rank>()
-  packed.each(rank => visited.push(rank))
+  for row in 0..row_count {
+    for four in packed.load_row(row) {
+      for place in 0..4 { visited.push(u8((four >> (place * 6)) & 63)) }
+    }
+  }
+
   expect visited == ranks
 }
 
@@ -64,17 +69,16 @@ test "a merge keeps the higher of each pair of registers" (seed: Int, other_seed
   expect merged == packed_from(List.filled_by(register_count, i => max(ours[i], theirs[i])))
 }
 
-// A borrow that crossed from one register to the next would show where they're close or tied.
-test "every pair of ranks is compared rightly, in each of the eight places" {
-  for place in 0..8 {
+test "every pair of ranks is compared rightly, in each of the four places" {
+  for place in 0..4 {
     shift = place * 6
-    others = u64(0xffff_ffff_ffff) & ~(u64(63) << shift)
-    for a in u64(0)..64 {
-      for b in u64(0)..64 {
+    others = u32(0xff_ffff) & ~(u32(63) << shift)
+    for a in u32(0)..64 {
+      for b in u32(0)..64 {
         higher = max(a, b) << shift
-        expect max_of_eight(a << shift, b << shift) == higher
-        expect max_of_eight(a << shift, (b << shift) | others) == higher | others
-        expect max_of_eight((a << shift) | others, b << shift) == higher | others
+        expect max_of_four(a << shift, b << shift) == higher
+        expect max_of_four(a << shift, (b << shift) | others) == higher | others
+        expect max_of_four((a << shift) | others, b << shift) == higher | others
       }
     }
   }
