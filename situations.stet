@@ -11,13 +11,13 @@ pub module
 // Every index, shift and sum here and in core/ has to be proved safe.
 must not panic
 
-import hint
 import splitmix
 import xxh
 import ./core/estimator
 import ./core/fingerprint { Register, highest_rank, of_hash, rank_of, register_count, register_of }
 import ./core/packed { Packed, packed_bytes }
 import ./core/sparse { Sparse, max_sparse_size }
+import ./core/text_hash { hash_of_text }
 
 type Form = sparse(Sparse) | packed(Packed)
 
@@ -51,9 +51,9 @@ pub fn Counter.new() -> Counter {
 
 // Counts a situation that's described by text or bytes.
 pub fn Counter.add(edit self, situation: [u8]) {
-  tested claim @is_raised_from(old self, xxh.xxh64(situation))
+  tested claim @is_raised_from(old self, hash_of_text(situation))
 
-  @add_hash(xxh.xxh64(situation))
+  @add_hash(hash_of_text(situation))
 }
 
 // Counts a situation that's described by a number, such as a packed state or a Zobrist hash. The
@@ -189,15 +189,16 @@ inline fn Counter.add_hash(edit self, hash: u64) {
   }
 }
 
-fn Counter.grow_with(edit self, fingerprint: u32) {
-  hint.no_inline()
+// This is rare, but it's inline because its loop gets the caller's whole function a version for
+// AVX2, in which every sighting is a tenth faster.
+inline fn Counter.grow_with(edit self, fingerprint: u32) {
   var registers = Packed.new()
   add_to(edit registers, @form)
   registers.raise(register_of(fingerprint), rank_of(fingerprint))
   @form = :packed(registers)
 }
 
-fn add_to(edit registers: Packed, form: Form) {
+inline fn add_to(edit registers: Packed, form: Form) {
   match form {
     :sparse(list) => registers.add_all(list.fingerprints())
     :packed(theirs) => registers.merge(theirs)
