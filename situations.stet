@@ -16,7 +16,7 @@ import xxh
 import ./core/estimator
 import ./core/fingerprint { Register, highest_rank, of_hash, rank_of, register_count, register_of }
 import ./core/packed { Packed, packed_bytes }
-import ./core/sparse { Sparse, max_sparse_size }
+import ./core/sparse { Sparse, gap, max_sparse_size }
 import ./core/text_hash { hash_of_text }
 
 type Form = sparse(Sparse) | packed(Packed)
@@ -67,20 +67,23 @@ pub inline fn Counter.add_id(edit self, situation: u64) {
 // A situation's id, and the position of the counter that should count it.
 pub data Sighting { counter: Size, id: u64 }
 
-// How many sightings ahead `add_sightings` asks for memory.
-const lookahead = 16
+// How many sightings ahead `add_sightings` asks for memory, and how many it sorts at once.
+const lookahead = 24
+const block_size = 1024
 
 // Does the same as calling `add_id` for each sighting. It's faster when sightings hop among
 // thousands of counters, since it can wait for the memory of several at once.
 pub fn add_sightings(edit counters: [Counter], sightings: [Sighting]) {
   require sightings.all(sighting => sighting.counter < counters.size)
 
-  for at, sighting in sightings {
-    if sightings.get(at + lookahead) is some(coming) {
-      counters[coming.counter].prefetch(hash_of_id(coming.id))
-    }
+  // So few wouldn't repay the work of setting up a block.
+  if sightings.size < 8 {
+    for sighting in sightings { counters[sighting.counter].add_id(sighting.id) }
+    return
+  }
 
-    counters[sighting.counter].add_id(sighting.id)
+  for start in 0..sightings.size by block_size {
+    add_block(edit counters, sightings[start..min(start + block_size, sightings.size)])
   }
 }
 
@@ -172,17 +175,52 @@ pub fn Counter.from_bytes(bytes: [u8]) -> Counter fails Unreadable {
 
 internal inline fn hash_of_id(id: u64) -> u64 { splitmix.mix(id +% splitmix.increment) }
 
-inline fn Counter.prefetch(self, hash: u64) {
+// The order of sightings makes no difference, so this takes those for lists first. The processor
+// can then predict each counter's form.
+simd fn add_block(edit counters: [Counter], sightings: [Sighting]) {
+  proved require sightings.size <= block_size
+  proved require sightings.all(sighting => sighting.counter < counters.size)
+
+  var fingerprints = [u32(0); block_size]
+  for at, sighting in sightings { fingerprints[at] = of_hash(hash_of_id(sighting.id)) }
+
+  // Each position is written at both ends of what's unfilled, and only one end moves past it.
+  var order = [u16(0); block_size], sparse_count: Size = 0
+  for at, sighting in sightings {
+    order[sparse_count] = u16(at)
+    order[sightings.size - 1 - (at - sparse_count)] = u16(at)
+    sparse_count += Int(counters[sighting.counter].is_sparse())
+  }
+
+  for turn in 0..sightings.size + lookahead {
+    if turn < sightings.size {
+      coming = order[turn]
+      counters[sightings[coming].counter].prefetch(fingerprints[coming])
+    }
+
+    if turn >= lookahead {
+      due = order[turn - lookahead]
+      counters[sightings[due].counter].add_fingerprint(fingerprints[due])
+    }
+  }
+}
+
+inline fn Counter.prefetch(self, fingerprint: u32) {
   match @form {
-    :sparse(list) => list.prefetch(of_hash(hash))
-    :packed(registers) => registers.prefetch(register_of(of_hash(hash)))
+    :sparse(list) => list.prefetch(fingerprint)
+    :packed(registers) => registers.prefetch(register_of(fingerprint))
   }
 }
 
 inline fn Counter.add_hash(edit self, hash: u64) {
   tested claim @is_raised_from(old self, hash)
 
-  fingerprint = of_hash(hash)
+  @add_fingerprint(of_hash(hash))
+}
+
+inline fn Counter.add_fingerprint(edit self, fingerprint: u32) {
+  proved require fingerprint != gap
+
   match edit @form {
     :packed(registers) => registers.raise(register_of(fingerprint), rank_of(fingerprint))
     :sparse(list) => if not list.add(fingerprint) { @grow_with(fingerprint) }
