@@ -145,6 +145,7 @@ pub fn Counter.registers(self) -> List<u8> {
 // form, its fingerprints or its registers, and then the XXH32 of all that, in little-endian order.
 pub fn Counter.to_bytes(self) -> List<u8> {
   var bytes = List<u8>()
+  bytes.reserve_exact(1 + (if @form is :sparse(list) { 4 * list.count } else { packed_bytes }) + 4)
   match @form {
     :sparse(list) => {
       bytes.push(sparse_tag)

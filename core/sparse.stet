@@ -83,6 +83,7 @@ pub simd fn Sparse.merge(edit self, other: Sparse) -> Bool {
   }
 
   // Bots in one level soon have few situations that the swarm hasn't, and often none.
+  if self == other { return true }
   missing = kept(other.fingerprints(), each => (each == gap) | (not is_near_home(each, @slots)))
   missing.is_empty() or @replace_with(union(@fingerprints(), missing))
 }
