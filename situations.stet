@@ -77,7 +77,7 @@ pub fn add_sightings(edit counters: [Counter], sightings: [Sighting]) {
   require sightings.all(sighting => sighting.counter < counters.size)
 
   // So few wouldn't repay the work of setting up a block.
-  if sightings.size < 8 {
+  if sightings.size < 16 {
     for sighting in sightings { counters[sighting.counter].add_id(sighting.id) }
     return
   }

@@ -159,7 +159,7 @@ test "hashes that were crafted to share a register still count for what the list
 
 test "a batch of sightings does the same as adding each one" (seed: Int) {
   var rng = random.new(seed)
-  for count in [0, 1, 7, 8, 16, 17, 25, 1024, 1025, 12_000] {
+  for count in [0, 1, 15, 16, 17, 25, 1024, 1025, 12_000] {
     // Counter 0 gets most of them, so in the longest batch it grows while the others stay sparse.
     sightings = List.filled_by(count, _ => Sighting {
       counter: if rng.chance(0.5) { 0 } else { rng.below(3) },

@@ -173,9 +173,20 @@ inline fn home_of(fingerprint: u32, size: Size) -> Int {
 inline fn is_near_home(fingerprint: u32, slots: [u32]) -> Bool {
   proved require slots.size <= max_sparse_size
 
-  if slots.size < window { return false }
-  near = slots[home_of(fingerprint, slots.size)..][..window]
-  masks.bitmask_x16(k => near[k] == fingerprint) != 0
+  size = slots.size
+  if size >= window {
+    near = slots[home_of(fingerprint, size)..][..window]
+    return masks.bitmask_x16(k => near[k] == fingerprint) != 0
+  }
+
+  // A shorter list has four slots or eight, if it has any.
+  if size < 4 { return false }
+  var is_found = false
+  for k in 0..4 {
+    is_found |= (slots[k] == fingerprint) | (slots[size - 4 + k] == fingerprint)
+  }
+
+  is_found
 }
 
 // Puts a new fingerprint in the window at its home, with no branch on where. Returns false, and
