@@ -14,7 +14,7 @@ pub fn swarm_matches_one_counter(bots: [List<u64>], everything: [u64]) -> Bool {
     every id in ids { everything.has(id) }
   }
 
-  tested claim result
+  claim result
 
   single = count(everything)
   var swarm = Counter.new()
@@ -29,7 +29,7 @@ pub fn swarm_matches_one_counter(bots: [List<u64>], everything: [u64]) -> Bool {
 }
 
 fn count(ids: [u64]) -> Counter {
-  tested claim covers(result, ids) and comes_from(result, ids)
+  claim covers(result, ids) and comes_from(result, ids)
 
   var counter = Counter.new()
   for at, id in ids {

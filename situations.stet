@@ -44,14 +44,14 @@ const packed_tag: u8 = 2
 
 // Returns a counter that has seen nothing. It allocates no memory until it does.
 pub fn Counter.new() -> Counter {
-  tested claim every register: Register { result.rank_in(register) == 0 }
+  claim every register: Register { result.rank_in(register) == 0 }
 
   Counter { form: :sparse(Sparse.new()) }
 }
 
 // Counts a situation that's described by text or bytes.
 pub fn Counter.add(edit self, situation: [u8]) {
-  tested claim @is_raised_from(old self, hash_of_text(situation))
+  claim @is_raised_from(old self, hash_of_text(situation))
 
   @add_hash(hash_of_text(situation))
 }
@@ -59,7 +59,7 @@ pub fn Counter.add(edit self, situation: [u8]) {
 // Counts a situation that's described by a number, such as a packed state or a Zobrist hash. The
 // number needn't look random. A situation that's also given to `add` is counted twice.
 pub inline fn Counter.add_id(edit self, situation: u64) {
-  tested claim @is_raised_from(old self, hash_of_id(situation))
+  claim @is_raised_from(old self, hash_of_id(situation))
 
   @add_hash(hash_of_id(situation))
 }
@@ -89,7 +89,7 @@ pub fn add_sightings(edit counters: [Counter], sightings: [Sighting]) {
 
 // Makes this the counter that it would be if it had also seen all that the other has.
 pub fn Counter.merge(edit self, other: Counter) {
-  tested claim every register: Register {
+  claim every register: Register {
     @rank_in(register) == max((old self).rank_in(register), other.rank_in(register))
   }
 
@@ -133,7 +133,7 @@ pub fn Counter.heap_bytes(self) -> Int {
 // Returns the 16,384 registers, a byte each. For a sparse counter, they're what it would grow into.
 pub fn Counter.registers(self) -> List<u8> {
   claim result.size == register_count
-  tested claim every register: Register { result[register] == @rank_in(register) }
+  claim every register: Register { result[register] == @rank_in(register) }
 
   match @form {
     :sparse(list) => unpack(pack(list.fingerprints()))
@@ -179,15 +179,21 @@ internal inline fn hash_of_id(id: u64) -> u64 { splitmix.mix(id +% splitmix.incr
 // The order of sightings makes no difference, so this takes those for lists first. The processor
 // can then predict each counter's form.
 simd fn add_block(edit counters: [Counter], sightings: [Sighting]) {
-  proved require sightings.size <= block_size
-  proved require sightings.all(sighting => sighting.counter < counters.size)
+  require sightings.size <= block_size
+  proved require every sighting in sightings { sighting.counter < counters.size }
 
   var fingerprints = [u32(0); block_size]
-  for at, sighting in sightings { fingerprints[at] = of_hash(hash_of_id(sighting.id)) }
+  for at, sighting in sightings {
+    invariant every k in 0..block_size { fingerprints[k] != gap }
+
+    fingerprints[at] = of_hash(hash_of_id(sighting.id))
+  }
 
   // Each position is written at both ends of what's unfilled, and only one end moves past it.
   var order = [u16(0); block_size], sparse_count: Size = 0
   for at, sighting in sightings {
+    invariant every k in 0..sightings.size { order[k] < sightings.size }
+
     order[sparse_count] = u16(at)
     order[sightings.size - 1 - (at - sparse_count)] = u16(at)
     sparse_count += Int(counters[sighting.counter].is_sparse())
@@ -214,13 +220,17 @@ inline fn Counter.prefetch(self, fingerprint: u32) {
 }
 
 inline fn Counter.add_hash(edit self, hash: u64) {
-  tested claim @is_raised_from(old self, hash)
+  claim @is_raised_from(old self, hash)
 
   @add_fingerprint(of_hash(hash))
 }
 
 inline fn Counter.add_fingerprint(edit self, fingerprint: u32) {
   proved require fingerprint != gap
+
+  claim every register: Register {
+    @rank_in(register) == max((old self).rank_in(register), highest_rank([fingerprint], register))
+  }
 
   match edit @form {
     :packed(registers) => registers.raise(register_of(fingerprint), rank_of(fingerprint))

@@ -9,6 +9,7 @@ pub const packed_bytes = register_count * 6 / 8
 // is sixteen such words, which is one vector or two.
 pub const row_count = register_count / 64
 
+type Group = Int where 0 <= it < register_count / 4
 type Row = Int where 0 <= it < row_count
 
 // The array's size is part of its type, so no index into it needs a check at run time.
@@ -33,19 +34,21 @@ pub fn Packed.from_bytes(bytes: [u8]) -> Packed? {
 pub fn Packed.write_to(self, edit out: List<u8>) { out.extend(@bytes.value) }
 
 pub inline fn Packed.get(self, register: Register) -> Rank {
-  (at, shift) = locate(register)
-  u8((@bytes.value.load_le16(at) >> shift) & 63)
+  u8((@load_four(register / 4) >> (register % 4 * 6)) & 63)
 }
 
 // Returns registers 64 * row to 64 * row + 63, four to a word.
 pub inline fn Packed.load_row(self, row: Row) -> [u32; 16] {
-  var fours = [u32(0); 16]
-  for k in 0..16 {
-    at = row * 48 + k * 3
-    fours[k] = u32(@bytes[at]) | (u32(@bytes[at + 1]) << 8) | (u32(@bytes[at + 2]) << 16)
-  }
+  claim every k in 0..16 { result[k] == @load_four(row * 16 + k) }
 
+  var fours = [u32(0); 16]
+  for k in 0..16 { fours[k] = @load_four(row * 16 + k) }
   fours
+}
+
+inline fn Packed.load_four(self, group: Group) -> u32 {
+  at = group * 3
+  u32(@bytes[at]) | (u32(@bytes[at + 1]) << 8) | (u32(@bytes[at + 2]) << 16)
 }
 
 // Sets a register to the rank, unless it already holds a higher one.
@@ -60,6 +63,25 @@ pub inline fn Packed.raise(edit self, register: Register, rank: Rank) {
   window = u32(@bytes.value.load_le16(at))
   replaced = (window & ~(u32(63) << shift)) | (u32(rank) << shift)
   @bytes.value.store_le16(at, u16.wrap(max(window, replaced)))
+  spec group = register / 4
+  prove every at_byte in 0..packed_bytes {
+    at_byte / 3 == group or @bytes[at_byte] == (old self).bytes[at_byte]
+  }
+
+  prove every other: Group {
+    other == group or @load_four(other) == (old self).load_four(other)
+  }
+
+  prove every place in 0..4 {
+    field(@load_four(group), place)
+      == if place == register % 4 {
+        max(field((old self).load_four(group), place), u32(rank))
+      } else {
+        field((old self).load_four(group), place)
+      }
+  } by {
+    cases register % 4
+  }
 }
 
 // Starts loading a register into the processor's cache.
@@ -77,11 +99,20 @@ pub fn Packed.add_all(edit self, fingerprints: [u32]) {
 
 // Raises each register to the other's, a row at a time.
 pub simd fn Packed.merge(edit self, other: Packed) {
-  tested claim every register: Register {
+  claim every register: Register {
     @get(register) == max((old self).get(register), other.get(register))
   }
 
   for row in 0..row_count {
+    invariant every group: Group {
+      @load_four(group)
+        == if group < row * 16 {
+          max_of_four((old self).load_four(group), other.load_four(group))
+        } else {
+          (old self).load_four(group)
+        }
+    }
+
     (ours, theirs) = (@load_row(row), other.load_row(row))
     var higher = [u32(0); 16]
     for k in 0..16 { higher[k] = max_of_four(ours[k], theirs[k]) }
@@ -90,7 +121,31 @@ pub simd fn Packed.merge(edit self, other: Packed) {
 }
 
 inline fn Packed.store_row(edit self, row: Row, fours: [u32; 16]) {
-  for k in 0..48 { @bytes[row * 48 + k] = u8.wrap(fours[k / 3] >> (k % 3 * 8)) }
+  proved require every k in 0..16 { fours[k] < 1 << 24 }
+
+  claim every group: Group {
+    @load_four(group)
+      == if group / 16 == row { fours[group % 16] } else { (old self).load_four(group) }
+  }
+
+  for k in 0..48 {
+    invariant every at in 0..packed_bytes {
+      @bytes[at]
+        == if row * 48 <= at < row * 48 + k {
+          byte_of(fours, at - row * 48)
+        } else {
+          (old self).bytes[at]
+        }
+    }
+
+    @bytes[row * 48 + k] = byte_of(fours, k)
+  }
+}
+
+inline fn byte_of(fours: [u32; 16], k: Int) -> u8 {
+  require 0 <= k < 48
+
+  u8.wrap(fours[k / 3] >> (k % 3 * 8))
 }
 
 // Takes two words of four registers, and returns the higher of each pair.
@@ -98,6 +153,8 @@ inline fn max_of_four(a: u32, b: u32) -> u32 {
   claim every place in 0..4 {
     field(result, place) == max(field(a, place), field(b, place))
   } by bits
+
+  claim result < 1 << 24 by bits
 
   var higher = u32(0)
   for place in 0..4 {
@@ -109,10 +166,13 @@ inline fn max_of_four(a: u32, b: u32) -> u32 {
 }
 
 // Returns the offset of two bytes that hold the whole register, and its lowest bit within them.
-// It counts a shade under six bits to a register, so that the last two bytes serve for the last
-// register, which then needs no padding after it.
+// Every four registers fill three bytes. The first two registers are found in the first two bytes,
+// and the others in the last two, so even the last register needs no padding after it.
 inline fn locate(register: Register) -> (Int, Int) {
-  at = (register * (6 * 4096 - 1)) >> 15
+  claim result.0 == register / 4 * 3 + register % 4 / 2
+  claim result.1 == register % 4 * 6 - register % 4 / 2 * 8
+
+  at = ((register >> 1) * 3) >> 1
   (at, register * 6 - at * 8)
 }
 

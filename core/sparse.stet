@@ -24,8 +24,9 @@ type Count = u32 where it <= max_sparse_size
 
 pub type Sparse { slots: List<u32> = [], pub readonly count: Count = 0, has_highest: Bool = false }
   where slots.size <= max_sparse_size
-  tested claim is_rising(@fingerprints()) and @fingerprints().size == @count
-  tested claim @slots.size == room_for(@count) and is_reachable(@slots)
+  claim is_laid_out(@slots)
+  claim @count == filled_count(@slots) + Int(@has_highest)
+  claim @slots.size == room_for(@count)
 
 pub Sparse is Equal
 
@@ -46,7 +47,26 @@ pub fn Sparse.write_to(self, edit out: List<u8>) { out.put_le32s(@fingerprints()
 
 // Returns the fingerprints in order, with no gaps.
 pub fn Sparse.fingerprints(self) -> List<u32> {
-  var sorted = kept(@slots, each => each != gap)
+  claim is_rising(result) and result.size == @count
+  claim every each: u32 { result.has(each) == @has(each) }
+
+  var sorted = List.filled(@slots.size, gap), count: Size = 0
+  for at, each in @slots {
+    invariant count <= at and count == filled_count(@slots[..at]) and is_rising(sorted[..count])
+    invariant every value: u32 {
+      sorted[..count].has(value) == (value != gap and @slots[..at].has(value))
+    }
+
+    invariant every k in 0..count {
+      every j in at..@slots.size { sorted[k] < @slots[j] }
+    }
+
+    // Which slots are gaps is a coin toss, so this doesn't branch on it.
+    sorted[count] = each
+    count += Int(each != gap)
+  }
+
+  sorted.truncate(count)
   if @has_highest { sorted.push(gap) }
   sorted
 }
@@ -55,14 +75,8 @@ pub fn Sparse.fingerprints(self) -> List<u32> {
 pub inline fn Sparse.add(edit self, fingerprint: u32) -> Bool {
   proved require fingerprint != gap
 
-  spec before = (old self).fingerprints()
-
-  tested claim result == (before.size < max_sparse_size or before.has(fingerprint))
-  tested claim if result {
-    Set.of(@fingerprints()) == Set.of(before + [fingerprint])
-  } else {
-    self == old self
-  }
+  claim result == (old @count < max_sparse_size or (old self).has(fingerprint))
+  claim if result { @is_with(old self, fingerprint) } else { self == old self }
 
   is_near_home(fingerprint, @slots) or @insert(fingerprint)
 }
@@ -76,15 +90,24 @@ pub inline fn Sparse.prefetch(self, fingerprint: u32) {
 
 // Adds the other list's fingerprints. Returns false, and changes nothing, if they don't all fit.
 pub simd fn Sparse.merge(edit self, other: Sparse) -> Bool {
-  tested claim if result {
-    Set.of(@fingerprints()) == Set.of((old self).fingerprints() + other.fingerprints())
+  claim if result {
+    every each: u32 { @has(each) == ((old self).has(each) or other.has(each)) }
   } else {
     self == old self
   }
 
   // Bots in one level soon have few situations that the swarm hasn't, and often none.
   if self == other { return true }
-  missing = kept(other.fingerprints(), each => (each == gap) | (not is_near_home(each, @slots)))
+  theirs = other.fingerprints()
+  var missing = List<u32>()
+  for at, each in theirs {
+    invariant is_rising(missing)
+    invariant every value in missing { theirs[..at].has(value) }
+    invariant every value in theirs[..at] { missing.has(value) or @has(value) }
+
+    if each == gap or not is_near_home(each, @slots) { missing.push(each) }
+  }
+
   missing.is_empty() or @replace_with(union(@fingerprints(), missing))
 }
 
@@ -93,24 +116,27 @@ pub fn Sparse.heap_bytes(self) -> Int { 4 * @slots.size }
 
 // Lays out rising fingerprints.
 fn Sparse.of(sorted: [u32]) -> Sparse {
-  proved require is_rising(sorted), sorted.size <= max_sparse_size
+  proved require is_rising(sorted)
+  require sorted.size <= max_sparse_size
+
+  claim result.count == sorted.size
+  claim every each: u32 { result.has(each) == sorted.has(each) }
 
   has_highest = sorted.last() == gap
-  placed = sorted[..sorted.size - Int(has_highest)]
-  size = room_for(sorted.size)
-  var slots = List.filled(size, gap), next = 0
-  for i, each in placed {
-    at = max(home_of(each, size), next)
-    slots[min(at, size - placed.size + i)] = each
-    next = at + 1
-  }
-
+  slots = spread(sorted[..sorted.size - Int(has_highest)], room_for(sorted.size))
   Sparse { slots, count: u32(sorted.size), has_highest }
 }
 
 // Returns false, and changes nothing, if there are too many fingerprints.
 fn Sparse.replace_with(edit self, sorted: [u32]) -> Bool {
   proved require is_rising(sorted)
+
+  claim result == (sorted.size <= max_sparse_size)
+  claim if result {
+    every each: u32 { @has(each) == sorted.has(each) }
+  } else {
+    self == old self
+  }
 
   if sorted.size > max_sparse_size { return false }
   self = Sparse.of(sorted)
@@ -120,6 +146,9 @@ fn Sparse.replace_with(edit self, sorted: [u32]) -> Bool {
 // Does what `add` does, for a fingerprint that isn't near its home.
 simd fn Sparse.insert(edit self, fingerprint: u32) -> Bool {
   proved require fingerprint != gap, not is_near_home(fingerprint, @slots)
+
+  claim result == (old @count < max_sparse_size or (old self).has(fingerprint))
+  claim if result { @is_with(old self, fingerprint) } else { self == old self }
 
   hint.no_inline()
   size = @slots.size
@@ -140,7 +169,10 @@ simd fn Sparse.insert(edit self, fingerprint: u32) -> Bool {
 }
 
 fn Sparse.grow_with(edit self, fingerprint: u32) -> Bool {
-  proved require not @fingerprints().has(fingerprint)
+  proved require not @has(fingerprint)
+
+  claim result == (old @count < max_sparse_size)
+  claim if result { @is_with(old self, fingerprint) } else { self == old self }
 
   hint.no_inline()
   var sorted = @fingerprints()
@@ -152,6 +184,8 @@ fn Sparse.grow_with(edit self, fingerprint: u32) -> Bool {
 // all but the smallest and the largest are from half to three quarters full.
 inline fn room_for(count: Size) -> Int {
   proved require count <= max_sparse_size
+
+  claim count <= result <= max_sparse_size
 
   if count < window / 2 {
     return if count > 4 { 8 } else if count > 0 { 4 } else { 0 }
@@ -166,12 +200,52 @@ inline fn room_for(count: Size) -> Int {
 inline fn home_of(fingerprint: u32, size: Size) -> Int {
   proved require size <= max_sparse_size
 
+  claim 0 <= result <= max(size - window, 0)
+
   (Int(fingerprint) * max(size - window + 1, 0)) >> 32
+}
+
+fn spread(sorted: [u32], size: Size) -> List<u32> {
+  proved require is_rising(sorted), not sorted.has(gap)
+  require sorted.size <= size <= max_sparse_size
+
+  claim result.size == size and is_laid_out(result) and filled_count(result) == sorted.size
+  claim every each: u32 { each == gap or result.has(each) == sorted.has(each) }
+
+  proof homes_rise(size)
+  var slots = List.filled(size, gap), next = 0
+  for i, each in sorted {
+    spec end = min(next, size - sorted.size + i)
+
+    invariant slots.size == size and next >= 0 and filled_count(slots) == i
+    invariant every k in end..size { slots[k] == gap }
+    invariant every value: u32 { value == gap or slots.has(value) == sorted[..i].has(value) }
+    invariant every k in 0..size {
+      every j in i..sorted.size { slots[k] == gap or slots[k] < sorted[j] }
+    }
+
+    invariant is_rising_between_gaps(slots)
+    invariant every g in 0..end {
+      every j in i..sorted.size { slots[g] != gap or g < home_of(sorted[j], size) }
+    }
+
+    invariant every g in 0..size {
+      if slots[g] == gap and (g < end or end == next) { parts_homes(slots, g) }
+    }
+
+    at = max(home_of(each, size), next)
+    slots[min(at, size - sorted.size + i)] = each
+    next = at + 1
+  }
+
+  slots
 }
 
 // Whether the fingerprint is in the window at its home, as nearly all of a list's are.
 inline fn is_near_home(fingerprint: u32, slots: [u32]) -> Bool {
   proved require slots.size <= max_sparse_size
+
+  claim if result { slots.has(fingerprint) }
 
   size = slots.size
   if size >= window {
@@ -192,7 +266,14 @@ inline fn is_near_home(fingerprint: u32, slots: [u32]) -> Bool {
 // Puts a new fingerprint in the window at its home, with no branch on where. Returns false, and
 // changes nothing, if the window has no gap.
 inline fn insert_near_home(fingerprint: u32, edit slots: [u32]) -> Bool {
-  proved require window <= slots.size <= max_sparse_size
+  proved require window <= slots.size <= max_sparse_size, is_laid_out(slots)
+  proved require fingerprint != gap, not is_near_home(fingerprint, slots)
+
+  claim if result { has_gained(slots, old slots, fingerprint) } else { slots == old slots }
+
+  spec before = slots.list()
+  spec home = home_of(fingerprint, slots.size)
+  spec at = position_of(fingerprint, slots)
 
   edit near = slots[home_of(fingerprint, slots.size)..][..window]
   var held = [u32(0); window], moved = [u32(0); window]
@@ -208,13 +289,20 @@ inline fn insert_near_home(fingerprint: u32, edit slots: [u32]) -> Bool {
     near[k] = if u32(k) <= first_gap { min(held[k], max(moved[k], fingerprint)) } else { held[k] }
   }
 
+  prove home <= at <= home + first_gap
+  prove not before.has(fingerprint)
+  proof moving_up_gains(slots, before, fingerprint, at, home + first_gap)
   true
 }
 
 // Returns the fingerprint's slot, or the one that it would come just before.
 inline fn position_of(fingerprint: u32, slots: [u32]) -> Size {
-  proved require slots.size <= max_sparse_size
+  proved require slots.size <= max_sparse_size, is_laid_out(slots), fingerprint != gap
 
+  claim is_position(slots, result, fingerprint)
+  claim slots.has(fingerprint) == (result < slots.size and slots[result] == fingerprint)
+
+  proof homes_rise(slots.size)
   var at: Size = home_of(fingerprint, slots.size)
   while at > 0 and fingerprint <= slots[at - 1] < gap { at -= 1 }
   while at < slots.size and slots[at] < fingerprint { at += 1 }
@@ -224,34 +312,37 @@ inline fn position_of(fingerprint: u32, slots: [u32]) -> Size {
 // Makes room by moving fingerprints up into the next gap, or failing that, down into the last.
 // Returns false, and changes nothing, if there's no gap at all.
 inline fn insert_at(at: Size, fingerprint: u32, edit slots: [u32]) -> Bool {
-  proved require at <= slots.size
+  proved require slots.size <= max_sparse_size,
+    is_laid_out(slots),
+    is_position(slots, at, fingerprint)
+  proved require fingerprint != gap, not slots.has(fingerprint)
+
+  claim result == (old slots).has(gap)
+  claim if result { has_gained(slots, old slots, fingerprint) } else { slots == old slots }
+
+  spec before = slots.list()
 
   if slots[at..].find(gap) is some(distance) {
     slots.copy_items(at, at + 1, distance)
     slots[at] = fingerprint
+    proof moving_up_gains(slots, before, fingerprint, at, at + distance)
   } else {
     last_gap = slots[..at].find_last(gap) else return false
     slots.copy_items(last_gap + 1, last_gap, at - last_gap - 1)
     slots[at - 1] = fingerprint
+    proof moving_down_gains(slots, before, fingerprint, at, last_gap)
   }
 
   true
 }
 
-// Does what `filter` does, with no branch on the test, which is often a coin toss.
-inline fn kept(values: [u32], is_wanted: fn(u32) -> Bool) -> List<u32> {
-  var wanted = List.filled(values.size, u32(0)), count: Size = 0
-  for each in values {
-    wanted[count] = each
-    count += Int(is_wanted(each))
-  }
-
-  wanted.truncate(count)
-  wanted
-}
-
 // Merges two sorted lists, and keeps one of any fingerprint that's in both.
 fn union(left: [u32], right: [u32]) -> List<u32> {
+  proved require is_rising(left), is_rising(right)
+
+  claim is_rising(result)
+  claim every each: u32 { result.has(each) == (left.has(each) or right.has(each)) }
+
   var both = List<u32>(), i = 0, j = 0
   both.reserve_exact(left.size + right.size)
   while i < left.size and j < right.size {
@@ -267,14 +358,114 @@ fn union(left: [u32], right: [u32]) -> List<u32> {
   both
 }
 
-spec fn is_rising(fingerprints: [u32]) -> Bool {
-  every at in 1..fingerprints.size { fingerprints[at - 1] < fingerprints[at] }
+pub spec fn Sparse.has(self, fingerprint: u32) -> Bool {
+  if fingerprint == gap { @has_highest } else { @slots.has(fingerprint) }
 }
 
-// Whether no gap comes between a fingerprint and its home.
-spec fn is_reachable(slots: [u32]) -> Bool {
-  every at, each in slots {
-    home = home_of(each, slots.size)
-    each == gap or not slots[min(at, home)..=max(at, home)].has(gap)
+// Whether the fingerprints are the earlier list's, and this one.
+spec fn Sparse.is_with(self, earlier: Sparse, fingerprint: u32) -> Bool {
+  every each: u32 { @has(each) == (earlier.has(each) or each == fingerprint) }
+}
+
+spec fn is_rising(fingerprints: [u32]) -> Bool {
+  every j in 0..fingerprints.size {
+    every i in 0..j { fingerprints[i] < fingerprints[j] }
+  }
+}
+
+spec fn filled_count(slots: [u32]) -> Int { slots.count(each => each != gap) }
+
+spec fn is_laid_out(slots: [u32]) -> Bool {
+  slots.size <= max_sparse_size and is_rising_between_gaps(slots) and every g in 0..slots.size {
+    if slots[g] == gap { parts_homes(slots, g) }
+  }
+}
+
+spec fn is_rising_between_gaps(slots: [u32]) -> Bool {
+  every j in 0..slots.size {
+    every i in 0..j { slots[i] == gap or slots[i] < slots[j] }
+  }
+}
+
+// Whether the fingerprints after a gap have their homes after it, and none of those before it is
+// short of its home.
+spec fn parts_homes(slots: [u32], g: Int) -> Bool {
+  slots.size <= max_sparse_size and every i in 0..slots.size {
+    if slots[i] != gap {
+      if i < g { home_of(slots[i], slots.size) <= i } else { g < home_of(slots[i], slots.size) }
+    }
+  }
+}
+
+// Whether just the lower fingerprints come before `at`, and no gap comes between it and the home.
+spec fn is_position(slots: [u32], at: Int, fingerprint: u32) -> Bool {
+  slots.size <= max_sparse_size and 0 <= at <= slots.size and every i in 0..slots.size {
+    if slots[i] == gap {
+      (i < at) == (i < home_of(fingerprint, slots.size))
+    } else {
+      (i < at) == (slots[i] < fingerprint)
+    }
+  }
+}
+
+// Whether the slots are still laid out, and have gained just this fingerprint, which was new.
+spec fn has_gained(slots: [u32], before: [u32], fingerprint: u32) -> Bool {
+  is_laid_out(slots) and filled_count(slots) == filled_count(before) + 1 and every each: u32 {
+    each == gap or slots.has(each) == (before.has(each) or each == fingerprint)
+  }
+}
+
+proof fn homes_rise(size: Size) {
+  require size <= max_sparse_size
+
+  claim every a: u32 {
+    every b: u32 {
+      if a <= b { home_of(a, size) <= home_of(b, size) }
+    }
+  }
+}
+
+proof fn moving_up_gains(slots: [u32], before: [u32], fingerprint: u32, at: Int, g: Int) {
+  require is_laid_out(before), is_position(before, at, fingerprint)
+  require fingerprint != gap, not before.has(fingerprint), slots.size == before.size
+  require at <= g < before.size, before[g] == gap, every i in at..g { before[i] != gap }
+  require every i in 0..slots.size {
+    slots[i] == if i == at { fingerprint } else if at < i <= g { before[i - 1] } else { before[i] }
+  }
+
+  claim has_gained(slots, before, fingerprint)
+
+  homes_rise(slots.size)
+  one_gap_is_filled(slots, before, g)
+  prove every i in 0..slots.size {
+    i == g or slots[if at <= i < g { i + 1 } else { i }] == before[i]
+  }
+}
+
+proof fn moving_down_gains(slots: [u32], before: [u32], fingerprint: u32, at: Int, g: Int) {
+  require is_laid_out(before), is_position(before, at, fingerprint)
+  require fingerprint != gap, not before.has(fingerprint), slots.size == before.size
+  require 0 <= g < at, before[g] == gap, every i in g + 1..before.size { before[i] != gap }
+  require every i in 0..slots.size {
+    slots[i]
+      == if i == at - 1 { fingerprint } else if g <= i < at { before[i + 1] } else { before[i] }
+  }
+
+  claim has_gained(slots, before, fingerprint)
+
+  one_gap_is_filled(slots, before, g)
+  prove every i in 0..slots.size {
+    i == g or slots[if g < i < at { i - 1 } else { i }] == before[i]
+  }
+}
+
+proof fn one_gap_is_filled(slots: [u32], before: [u32], g: Int) {
+  require slots.size == before.size, g >= 0, g >= before.size or before[g] == gap
+  require every i in 0..slots.size { (slots[i] == gap) == (before[i] == gap and i != g) }
+
+  claim filled_count(slots) == filled_count(before) + Int(g < before.size)
+
+  if slots.size > 0 {
+    one_gap_is_filled(slots[..slots.size - 1], before[..before.size - 1], g)
   }
 }
