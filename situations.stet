@@ -13,6 +13,7 @@ must not panic
 
 import splitmix
 import xxh
+import cpu/simd512
 import ./core/estimator
 import ./core/fingerprint { Register, highest_rank, of_hash, rank_of, register_count, register_of }
 import ./core/packed { Packed, packed_bytes }
@@ -182,6 +183,8 @@ simd fn add_block(edit counters: [Counter], sightings: [Sighting]) {
   require sightings.size <= block_size
   proved require every sighting in sightings { sighting.counter < counters.size }
 
+  // Only AVX-512 can multiply 64-bit lanes, and so hash in vectors.
+  simd512.enable()
   var fingerprints = [u32(0); block_size]
   for at, sighting in sightings {
     invariant every k in 0..block_size { fingerprints[k] != gap }
