@@ -63,15 +63,8 @@ pub inline fn Packed.raise(edit self, register: Register, rank: Rank) {
   window = u32(@bytes.value.load_le16(at))
   replaced = (window & ~(u32(63) << shift)) | (u32(rank) << shift)
   @bytes.value.store_le16(at, u16.wrap(max(window, replaced)))
+
   spec group = register / 4
-  prove every at_byte in 0..packed_bytes {
-    at_byte / 3 == group or @bytes[at_byte] == (old self).bytes[at_byte]
-  }
-
-  prove every other: Group {
-    other == group or @load_four(other) == (old self).load_four(other)
-  }
-
   prove every place in 0..4 {
     field(@load_four(group), place)
       == if place == register % 4 {

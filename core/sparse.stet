@@ -101,7 +101,6 @@ pub simd fn Sparse.merge(edit self, other: Sparse) -> Bool {
   theirs = other.fingerprints()
   var missing = List<u32>()
   for at, each in theirs {
-    invariant is_rising(missing)
     invariant every value in missing { theirs[..at].has(value) }
     invariant every value in theirs[..at] { missing.has(value) or @has(value) }
 
@@ -205,6 +204,7 @@ inline fn home_of(fingerprint: u32, size: Size) -> Int {
   (Int(fingerprint) * max(size - window + 1, 0)) >> 32
 }
 
+// Returns `size` slots, with each fingerprint in its place.
 fn spread(sorted: [u32], size: Size) -> List<u32> {
   proved require is_rising(sorted), not sorted.has(gap)
   require sorted.size <= size <= max_sparse_size
@@ -212,18 +212,12 @@ fn spread(sorted: [u32], size: Size) -> List<u32> {
   claim result.size == size and is_laid_out(result) and filled_count(result) == sorted.size
   claim every each: u32 { each == gap or result.has(each) == sorted.has(each) }
 
-  proof homes_rise(size)
   var slots = List.filled(size, gap), next = 0
   for i, each in sorted {
     spec end = min(next, size - sorted.size + i)
 
-    invariant slots.size == size and next >= 0 and filled_count(slots) == i
     invariant every k in end..size { slots[k] == gap }
     invariant every value: u32 { value == gap or slots.has(value) == sorted[..i].has(value) }
-    invariant every k in 0..size {
-      every j in i..sorted.size { slots[k] == gap or slots[k] < sorted[j] }
-    }
-
     invariant is_rising_between_gaps(slots)
     invariant every g in 0..end {
       every j in i..sorted.size { slots[g] != gap or g < home_of(sorted[j], size) }
@@ -285,6 +279,8 @@ inline fn insert_near_home(fingerprint: u32, edit slots: [u32]) -> Bool {
     moved[k] = if k == 0 { 0 } else { held[k - 1] }
   }
 
+  // Up to the gap, a slot keeps what it held, or takes the new fingerprint or the one before it,
+  // whichever of the three is in the middle.
   for k in 0..window {
     near[k] = if u32(k) <= first_gap { min(held[k], max(moved[k], fingerprint)) } else { held[k] }
   }
@@ -302,7 +298,6 @@ inline fn position_of(fingerprint: u32, slots: [u32]) -> Size {
   claim is_position(slots, result, fingerprint)
   claim slots.has(fingerprint) == (result < slots.size and slots[result] == fingerprint)
 
-  proof homes_rise(slots.size)
   var at: Size = home_of(fingerprint, slots.size)
   while at > 0 and fingerprint <= slots[at - 1] < gap { at -= 1 }
   while at < slots.size and slots[at] < fingerprint { at += 1 }
