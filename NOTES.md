@@ -2,6 +2,7 @@
 
 ## Open questions
 - SPEC.md doesn't say whether a swarm's bots share one process. We assume that they may not, so a counter can be written as bytes and read back.
+- May a counter stop being usable as the key of a Map or a Set? We assume not, since callers can do that today. If it may, a counter could put off each sighting until its memory has arrived, which would likely make one-call sightings for random counters two or three times as fast.
 
 ## Rules that must always hold
 1. Merging counters gives exactly the registers that one counter would hold had it seen everything, whatever the order or repetition.
@@ -13,6 +14,7 @@
 7. A counter that's sent to another bot arrives as the same counter, or is refused.
 
 ## Other rules
+- Counters that have seen the same situations are equal by `==`, and are the same key in a Map or a Set.
 - A counter that has grown never estimates less than 3,073, since it's known to have seen that many.
 - An estimate too large for an Int is given as the largest Int. Only crafted input gets there.
 - In the list, two situations count as one if their hashes share the top 26 bits and the rank. About one full list in 15 has such a pair.

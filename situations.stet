@@ -3,8 +3,9 @@
 //     var counter = situations.Counter.new()
 //     counter.add("cellar, lamp lit, door locked")
 //
-// A Counter is a HyperLogLog with 16,384 registers. It starts as a sorted list of four bytes for
-// each situation, and turns into 12,288 bytes of six-bit registers once those would be smaller.
+// A Counter is a HyperLogLog with 16,384 registers. It starts as a sorted list with a four-byte
+// entry for each situation, and turns into 12,288 bytes of six-bit registers once those would be
+// smaller.
 
 pub module
 
@@ -22,7 +23,8 @@ import ./core/text_hash { hash_of_text }
 
 type Form = sparse(Sparse) | packed(Packed)
 
-// Two counters that have seen the same situations are equal, however they came to see them.
+// Two counters that have seen the same situations are equal, however they came to see them. A
+// test of its own for `==` would stop callers from using a counter as a key.
 pub type Counter { form: Form }
 
 pub Counter is Equal
