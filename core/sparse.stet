@@ -6,7 +6,6 @@
 // few slots, and adding one moves only those up to the next gap. The layout doesn't depend on the
 // order that they came in, so `==` can compare the slots.
 
-import hint
 import masks
 import ./packed { packed_bytes }
 
@@ -149,7 +148,6 @@ simd fn Sparse.insert(edit self, fingerprint: u32) -> Bool {
   claim result == (old @count < max_sparse_size or (old self).has(fingerprint))
   claim if result { @is_with(old self, fingerprint) } else { self == old self }
 
-  hint.no_inline()
   size = @slots.size
   has_room = @count < max_sparse_size and room_for(@count + 1) == size
   if has_room and size >= window and insert_near_home(fingerprint, edit @slots) {
@@ -173,7 +171,6 @@ fn Sparse.grow_with(edit self, fingerprint: u32) -> Bool {
   claim result == (old @count < max_sparse_size)
   claim if result { @is_with(old self, fingerprint) } else { self == old self }
 
-  hint.no_inline()
   var sorted = @fingerprints()
   sorted.insert(sorted.partition_point(each => each < fingerprint), fingerprint)
   @replace_with(sorted)
