@@ -20,12 +20,20 @@ pub type Rank = u8 where it < 64
 pub inline fn of_hash(hash: u64) -> u32 {
   spec rest = hash % (1 << 50)
 
+  claim is_fingerprint(result)
   claim register_of(result) == Int(hash >> 50)
   claim if rest == 0 { rank_of(result) == 51 } else { rest >> (50 - rank_of(result)) == 1 }
 
   // The 1 that follows the 50 bits stops the count of zeros at their end.
   rank = ((hash <<% register_bits) | (1 << (register_bits - 1))).leading_zeros() + 1
   (u32(hash >> 38) << 6) | u32(rank)
+}
+
+// Whether some hash has this fingerprint. The middle 12 bits are the first of those that the rank
+// is counted in, so their first 1 has to be where the rank says, and past 12 they have none.
+pub inline fn is_fingerprint(value: u32) -> Bool {
+  (middle, rank) = ((value >> 6) & 0xfff, value & 63)
+  (rank <= max_rank) & ((middle << min(rank, 13)) >> 12 == u32(rank <= 12))
 }
 
 pub inline fn register_of(fingerprint: u32) -> Register { Int(fingerprint >> 18) }
@@ -43,4 +51,11 @@ pub spec fn highest_rank(fingerprints: [u32], register: Register) -> Int {
   last = fingerprints.last() else return 0
   before = highest_rank(fingerprints[..fingerprints.size - 1], register)
   if register_of(last) == register { max(before, Int(rank_of(last))) } else { before }
+}
+
+// With the claim on `of_hash`, this shows that `is_fingerprint` accepts just what hashes give.
+pub proof fn each_fingerprint_has_a_hash(value: u32) {
+  require is_fingerprint(value)
+
+  claim of_hash((u64(value >> 6) << 38) | (u64(1 << 50) >> rank_of(value))) == value
 }

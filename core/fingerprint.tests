@@ -12,3 +12,18 @@ test "the rank is where the first 1 comes after the register's bits" (noise: u64
     expect register_of(of_hash(hash)) == Int(hash >> 50)
   }
 }
+
+test is_fingerprint {
+  0x0002_0001 => true
+  0xffff_ffc1 => true
+  0x0000_004c => true
+  13          => true
+  51          => true
+  0           => false
+  0x0002_0000 => false
+  0x0002_0002 => false
+  0x0000_004d => false
+  12          => false
+  52          => false
+  0xffff_ffff => false
+}

@@ -7,6 +7,7 @@
 // order that they came in, so `==` can compare the slots.
 
 import masks
+import ./fingerprint { is_fingerprint }
 import ./packed { packed_bytes }
 
 // With one more fingerprint than this, packed registers would be smaller.
@@ -35,6 +36,7 @@ pub fn Sparse.new() -> Sparse { Sparse {} }
 pub simd fn Sparse.from_bytes(bytes: [u8]) -> Sparse? {
   if bytes.size % 4 != 0 or bytes.size / 4 > max_sparse_size { return none }
   fingerprints = bytes.load_le32s(each => each)
+  if fingerprints.count(each => not is_fingerprint(each)) > 0 { return none }
   for at in 1..fingerprints.size {
     if fingerprints[at - 1] >= fingerprints[at] { return none }
   }

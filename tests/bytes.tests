@@ -44,12 +44,12 @@ test "bytes that are cut short or have a bit flipped are refused" {
 
 test "a good checksum doesn't excuse a malformed counter" {
   var too_long: List<u8> = [1]
-  for n in u32(1)..=3073 { too_long.put_le32(n) }
+  for register in u32(1)..=3073 { too_long.put_le32((register << 18) | 13) }
   malformed: List<List<u8>> = [
     [],
     [1, 7],
-    [1, 2, 0, 0, 0, 1, 0, 0, 0],
-    [1, 2, 0, 0, 0, 2, 0, 0, 0],
+    [1, 14, 0, 0, 0, 13, 0, 0, 0],
+    [1, 14, 0, 0, 0, 14, 0, 0, 0],
     too_long,
     [2] + List.filled(12_287, u8(1)),
     [2] + List.filled(12_289, u8(1)),
@@ -60,6 +60,24 @@ test "a good checksum doesn't excuse a malformed counter" {
   }
 
   expect Counter.from_bytes(with_checksum([3])) fails :unknown_format
+}
+
+fn list_of(entries: [u32]) -> List<u8> {
+  var bytes: List<u8> = [1]
+  for entry in entries { bytes.put_le32(entry) }
+  with_checksum(bytes)
+}
+
+test "an entry that no hash gives is refused, wherever it is in the list" {
+  // Ranks of 0, 52 and 63, and then two that don't match the bits before them.
+  for low_bits in [u32(0), 0x2_0000, 52, 63, 0x3_ffff, 12, 0x2_0002] {
+    for (size, at) in [(1, 0), (40, 0), (40, 17), (40, 39)] {
+      var entries = List.filled_by(size, i => (u32(16_384 - size + i) << 18) | 13)
+      expect Counter.from_bytes(list_of(entries)).estimate() == size
+      entries[at] = (entries[at] - 13) | low_bits
+      expect Counter.from_bytes(list_of(entries)) fails :damaged
+    }
+  }
 }
 
 test "any registers that are accepted can be estimated, merged and written back" (fill: u8) {

@@ -108,17 +108,18 @@ test "batches are counted as the plain counter does" (seed: Int) {
   for at, counter in counters { expect_same(counter, plains[at]) }
 }
 
-// Bytes can hold fingerprints that no hash gives, such as the lowest and highest u32s.
+// Real hashes are spread evenly. These are bunched, and may include the lowest and highest
+// fingerprints.
 fn crafted_list(edit rng: random.Rng) -> PlainCounter {
-  span = [40, 9000, 1 << 28, 1 << 32][rng.below(4)]
-  low = [0, ((1 << 32) - span) / 2, (1 << 32) - span][rng.below(3)]
+  span = [1, 40, 9000, 1 << 22, 1 << 26][rng.below(5)]
+  low = [0, ((1 << 26) - span) / 2, (1 << 26) - span][rng.below(3)]
   var plain = PlainCounter {}
   for _ in 0..rng.below([5, 100, 3071][rng.below(3)]) {
-    plain.add_fingerprint(u32(low + rng.below(span)))
+    plain.add_hash((u64(low + rng.below(span)) << 38) | (rng.next() >> (26 + rng.below(38))))
   }
 
-  for extreme in [0, u32.max_value()] {
-    if rng.chance(0.3) { plain.add_fingerprint(extreme) }
+  for extreme in [1 << 37, u64.max_value()] {
+    if rng.chance(0.3) { plain.add_hash(extreme) }
   }
 
   plain
