@@ -16,16 +16,15 @@ pub const max_sparse_size = packed_bytes / 4
 // How many slots are compared at once.
 const window = 16
 
-// What an empty slot holds. No hash has this fingerprint, but bytes may, so `has_highest` stands
-// for it.
+// What an empty slot holds. No hash has this fingerprint.
 pub const gap = u32.max_value()
 
 type Count = u32 where it <= max_sparse_size
 
-pub type Sparse { slots: List<u32> = [], pub readonly count: Count = 0, has_highest: Bool = false }
+pub type Sparse { slots: List<u32> = [], pub readonly count: Count = 0 }
   where slots.size <= max_sparse_size
   claim is_laid_out(@slots)
-  claim @count == filled_count(@slots) + Int(@has_highest)
+  claim @count == filled_count(@slots)
   claim @slots.size == room_for(@count)
 
 pub Sparse is Equal
@@ -68,7 +67,6 @@ pub fn Sparse.fingerprints(self) -> List<u32> {
   }
 
   sorted.truncate(count)
-  if @has_highest { sorted.push(gap) }
   sorted
 }
 
@@ -105,7 +103,7 @@ pub simd fn Sparse.merge(edit self, other: Sparse) -> Bool {
     invariant every value in missing { theirs[..at].has(value) }
     invariant every value in theirs[..at] { missing.has(value) or @has(value) }
 
-    if each == gap or not is_near_home(each, @slots) { missing.push(each) }
+    if not is_near_home(each, @slots) { missing.push(each) }
   }
 
   missing.is_empty() or @replace_with(union(@fingerprints(), missing))
@@ -116,20 +114,18 @@ pub fn Sparse.heap_bytes(self) -> Int { 4 * @slots.size }
 
 // Lays out rising fingerprints.
 fn Sparse.of(sorted: [u32]) -> Sparse {
-  proved require is_rising(sorted)
+  proved require is_rising(sorted), not sorted.has(gap)
   require sorted.size <= max_sparse_size
 
   claim result.count == sorted.size
   claim every each: u32 { result.has(each) == sorted.has(each) }
 
-  has_highest = sorted.last() == gap
-  slots = spread(sorted[..sorted.size - Int(has_highest)], room_for(sorted.size))
-  Sparse { slots, count: u32(sorted.size), has_highest }
+  Sparse { slots: spread(sorted, room_for(sorted.size)), count: u32(sorted.size) }
 }
 
 // Returns false, and changes nothing, if there are too many fingerprints.
 fn Sparse.replace_with(edit self, sorted: [u32]) -> Bool {
-  proved require is_rising(sorted)
+  proved require is_rising(sorted), not sorted.has(gap)
 
   claim result == (sorted.size <= max_sparse_size)
   claim if result {
@@ -168,7 +164,7 @@ simd fn Sparse.insert(edit self, fingerprint: u32) -> Bool {
 }
 
 fn Sparse.grow_with(edit self, fingerprint: u32) -> Bool {
-  proved require not @has(fingerprint)
+  proved require fingerprint != gap, not @has(fingerprint)
 
   claim result == (old @count < max_sparse_size)
   claim if result { @is_with(old self, fingerprint) } else { self == old self }
@@ -353,7 +349,7 @@ fn union(left: [u32], right: [u32]) -> List<u32> {
 }
 
 pub spec fn Sparse.has(self, fingerprint: u32) -> Bool {
-  if fingerprint == gap { @has_highest } else { @slots.has(fingerprint) }
+  fingerprint != gap and @slots.has(fingerprint)
 }
 
 // Whether the fingerprints are the earlier list's, and this one.

@@ -1,18 +1,17 @@
 import random
 
-fn sparse_from(fingerprints: [u32]) -> Sparse {
-  var sparse = Sparse.new()
-  for fingerprint in fingerprints {
-    // Only bytes, and so only a merge, can bring the value that marks a gap.
-    expect if fingerprint == gap { sparse.merge(Sparse.of([gap])) } else { sparse.add(fingerprint) }
-  }
+// A list never gets the value that marks a gap, since no hash has it and bytes with it are refused.
+type Entry = u32 where it != gap
 
+fn sparse_from(fingerprints: [Entry]) -> Sparse {
+  var sparse = Sparse.new()
+  for fingerprint in fingerprints { expect sparse.add(fingerprint) }
   sparse
 }
 
-fn sorted_distinct(fingerprints: [u32]) -> List<u32> { Set.of(fingerprints).keys().sorted() }
+fn sorted_distinct(fingerprints: [Entry]) -> List<Entry> { Set.of(fingerprints).keys().sorted() }
 
-test "the list holds what was added, in order and once each" (fingerprints: List<u32>) {
+test "the list holds what was added, in order and once each" (fingerprints: List<Entry>) {
   expect sparse_from(fingerprints + fingerprints).fingerprints() == sorted_distinct(fingerprints)
 }
 
@@ -20,8 +19,8 @@ test "the list holds what was added, in order and once each" (fingerprints: List
 // anywhere. Those that are bunched at the top have to be moved down from their homes.
 fn expect_one_place_each(size: Size, seed: Int) {
   var rng = random.new(seed)
-  for (low, high) in [(0, 1 << 32), (0, 9000), (1 << 31, 3 << 30), ((1 << 32) - 9000, 1 << 32)] {
-    fingerprints = List.filled_by(size, _ => u32(low + rng.below(high - low)))
+  for (low, high) in [(0, Int(gap)), (0, 9000), (1 << 31, 3 << 30), (gap - 9000, Int(gap))] {
+    fingerprints = List.filled_by(size, _ => Entry(u32(low + rng.below(high - low))))
     sorted = sorted_distinct(fingerprints)
     sparse = sparse_from(fingerprints + fingerprints)
     expect sparse.fingerprints() == sorted and sparse == Sparse.of(sorted)
@@ -43,7 +42,7 @@ test "at every size, adding gives the layout that reading does" {
 }
 
 test "a full list takes a repeat, and refuses anything new" {
-  full = sparse_from(List.filled_by(3072, i => u32(i * 1_000_000)))
+  full = sparse_from(List.filled_by(3072, i => Entry(u32(i * 1_000_000))))
   var sparse = copy full
   expect sparse.add(5_000_000) and not sparse.add(5_000_001)
   expect sparse == full
@@ -63,7 +62,7 @@ test room_for {
   3072 => 3072
 }
 
-test "a merge gives the union" (ours: List<u32>, theirs: List<u32>, in_both: List<u32>) {
+test "a merge gives the union" (ours: List<Entry>, theirs: List<Entry>, in_both: List<Entry>) {
   var sparse = sparse_from(ours + in_both)
   expect sparse.merge(sparse_from(theirs + in_both))
   expect sparse.fingerprints() == sorted_distinct(ours + theirs + in_both)
