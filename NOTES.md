@@ -18,5 +18,5 @@
 - A counter that has grown never estimates less than 3,073, since it's known to have seen that many.
 - An estimate too large for an Int is given as the largest Int. Only crafted input gets there.
 - In the list, two situations count as one if their hashes share the top 26 bits and the rank. About one full list in 15 has such a pair.
-- Bytes are bad if no sightings could have made the counter that they hold, as when an entry's rank isn't one that its hash could have.
+- Bytes are bad if no sightings could have made the counter that they hold, as when an entry's rank isn't one that its hash could have, a register is over 51, or the registers are too empty to have outgrown a list. Any counter that sightings could make is accepted, however unlikely.
 - Bytes with a good checksum and an unknown tag fail with `unknown_format`, and all other bad bytes with `damaged`.

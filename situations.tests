@@ -172,3 +172,25 @@ test "a batch of sightings does the same as adding each one" (seed: Int) {
     expect batched == singly
   }
 }
+
+// Returns a hash for each fingerprint that the register can have seen, if it's no higher than this.
+fn hashes_up_to(register: Register, rank: Int) -> List<u64> {
+  low_bits = List.filled_by(4095, i => u64(i + 1) << 38) + List.filled_by(39, i => (1 << 37) >> i)
+  low_bits.filter(low => low >= (1 << 50) >> rank).map(low => (u64(register) << 50) | low)
+}
+
+test "nearly empty registers are accepted just if sightings can make them" {
+  ranks = [(0, each(0, 1, 2, 3, 13, 51)), (16_383, each(0, 1, 2, 3))]
+  var registers = Packed.new()
+  for (register, rank) in ranks { registers.raise(register, u8(rank)) }
+  var bytes: List<u8> = [2]
+  registers.write_to(edit bytes)
+  bytes.put_le32(xxh.xxh32(bytes))
+
+  fullest = counter_of(ranks.flat_map(((register, rank)) => hashes_up_to(register, rank)))
+  if fullest.is_sparse() {
+    expect Counter.from_bytes(bytes) fails :damaged
+  } else {
+    expect Counter.from_bytes(bytes) == fullest
+  }
+}

@@ -1,7 +1,9 @@
 // 16,384 registers of six bits each, in 12,288 bytes. Register i is bits 6i to 6i + 5, counting
 // from the lowest bit of the first byte.
 
-import ./fingerprint { Rank, Register, highest_rank, rank_of, register_count, register_of }
+import ./fingerprint {
+  Rank, Register, highest_rank, max_rank, rank_of, register_count, register_of,
+}
 
 pub const packed_bytes = register_count * 6 / 8
 
@@ -23,12 +25,56 @@ pub fn Packed.new() -> Packed {
   Packed { bytes: Box.of([u8(0); packed_bytes]) }
 }
 
-// Returns none if the bytes aren't the right size.
+// Returns none unless the bytes are the right size, and are registers that a counter could have.
 pub fn Packed.from_bytes(bytes: [u8]) -> Packed? {
+  claim if result is some(registers) { registers.is_reachable() }
+
   if bytes.size != packed_bytes { return none }
   var registers = Packed.new()
   registers.bytes.value[..].copy_from(bytes)
-  registers
+  if registers.has_real_ranks() and registers.has_outgrown_a_list() { registers } else { none }
+}
+
+// Whether no register is higher than a hash can make it.
+simd fn Packed.has_real_ranks(self) -> Bool {
+  claim result == every register: Register { @get(register) <= max_rank }
+
+  var marks = u32(0)
+  for row in 0..row_count {
+    invariant (marks == 0) == every group in 0..row * 16 { mark_too_high(@load_four(group)) == 0 }
+
+    fours = @load_row(row)
+    for k in 0..16 { marks |= mark_too_high(fours[k]) }
+  }
+
+  prove every group: Group {
+    every place in 0..4 { field(@load_four(group), place) == @get(group * 4 + place) }
+  }
+
+  marks == 0
+}
+
+// Takes a word of four registers, and returns the top bit of each that's 52 (0b110100) or more.
+inline fn mark_too_high(four: u32) -> u32 {
+  claim (result == 0) == every place in 0..4 { field(four, place) <= max_rank } by bits
+
+  four & (four <<% 1) & ((four <<% 2) | (four <<% 3)) & 0x82_0820
+}
+
+// Real registers settle this within the first few.
+fn Packed.has_outgrown_a_list(self) -> Bool {
+  claim result == @hides_more_than_a_list()
+
+  var has_reached_one = false
+  for register in 0..register_count {
+    invariant has_reached_one == any earlier in 0..register { @get(earlier) > 0 }
+
+    rank = @get(register)
+    if rank >= 3 or (rank > 0 and has_reached_one) { return true }
+    has_reached_one |= rank > 0
+  }
+
+  false
 }
 
 pub fn Packed.write_to(self, edit out: List<u8>) { out.extend(@bytes.value) }
@@ -167,6 +213,20 @@ inline fn locate(register: Register) -> (Int, Int) {
 
   at = ((register >> 1) * 3) >> 1
   (at, register * 6 - at * 8)
+}
+
+// Whether some sightings would leave a counter with these registers.
+pub spec fn Packed.is_reachable(self) -> Bool {
+  @hides_more_than_a_list() and every register: Register { @get(register) <= max_rank }
+}
+
+// Whether the registers could stand for more than the 3,072 fingerprints that a list holds. One
+// register has 2,048 fingerprints of rank 1, 1,024 of rank 2 and 512 of rank 3, so that takes two
+// registers, or a rank of 3 or more.
+spec fn Packed.hides_more_than_a_list(self) -> Bool {
+  any register: Register {
+    @get(register) >= 3 or (@get(register) > 0 and any other in 0..register { @get(other) > 0 })
+  }
 }
 
 spec fn field(word: u32, place: Int) -> u32 { (word >> (place * 6)) & 63 }

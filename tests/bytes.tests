@@ -80,13 +80,48 @@ test "an entry that no hash gives is refused, wherever it is in the list" {
   }
 }
 
-test "any registers that are accepted can be estimated, merged and written back" (fill: u8) {
-  bytes = with_checksum([2] + List.filled(12_288, fill))
-  var counter = Counter.from_bytes(bytes)
-  expect counter.to_bytes() == bytes
-  before = counter.estimate()
-  counter.merge(counter_of_size(10))
-  expect counter.estimate() >= before >= 3073
+// Returns the bytes of a grown counter that has these ranks, with all other registers at `rest`.
+fn registers_of(ranks: [(Int, Int)], rest: Int = 0) -> List<u8> {
+  var all = List.filled(16_384, u32(rest)), bytes: List<u8> = [2]
+  for (register, rank) in ranks { all[register] = u32(rank) }
+  for four in all.chunks(4) {
+    bytes.extend((four[0] | (four[1] << 6) | (four[2] << 12) | (four[3] << 18)).le_bytes()[..3])
+  }
+
+  with_checksum(bytes)
+}
+
+test "registers that are all empty, or all at 63, are refused" {
+  expect Counter.from_bytes(registers_of([], each(0, 63))) fails :damaged
+}
+
+test "a register is refused just if it's higher than a hash can make it" {
+  register = each(0, 1, 2, 3, 8191, 16_383)
+  for rank in 0..64 {
+    bytes = registers_of([(register, rank)], 1)
+    if rank <= 51 {
+      expect Counter.from_bytes(bytes).registers()[register] == rank
+    } else {
+      expect Counter.from_bytes(bytes) fails :damaged
+    }
+  }
+}
+
+test "registers are either refused, or can be estimated, merged and written back" {
+  for fill in u8(0)..=255 {
+    bytes = with_checksum([2] + List.filled(12_288, fill))
+    ranks = [0, 6, 12, 18].map(shift => ((Int(fill) * 0x01_0101) >> shift) % 64)
+    if fill == 0 or ranks.any(rank => rank > 51) {
+      expect Counter.from_bytes(bytes) fails :damaged
+      continue
+    }
+
+    var counter = Counter.from_bytes(bytes)
+    expect counter.to_bytes() == bytes
+    before = counter.estimate()
+    counter.merge(counter_of_size(10))
+    expect counter.estimate() >= before >= 3073
+  }
 }
 
 test "a refusal says what's wrong" {

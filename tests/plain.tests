@@ -145,7 +145,7 @@ test "crafted lists are read, merged and added to as the plain counter does" (se
 
 test "registers of any height are estimated as the plain counter does" (seed: Int) {
   var rng = random.new(seed), plain = PlainCounter {}
-  (a, b) = (rng.below(64), rng.below(64))
+  (a, b) = (1 + rng.below(51), rng.below(52))
   for register in u32(0)..16_384 {
     plain.add_fingerprint((register << 18) | u32(min(a, b) + rng.below((a - b).abs() + 1)))
   }
