@@ -230,3 +230,24 @@ spec fn Packed.hides_more_than_a_list(self) -> Bool {
 }
 
 spec fn field(word: u32, place: Int) -> u32 { (word >> (place * 6)) & 63 }
+
+// Every bit belongs to a register, so `==` compares just the registers.
+pub proof fn same_registers_are_equal(a: Packed, b: Packed) {
+  require every register: Register { a.get(register) == b.get(register) }
+
+  claim a == b
+
+  prove every at in 0..packed_bytes { a.bytes[at] == b.bytes[at] } by {
+    spec group = at / 3
+    prove a.get(group * 4) == b.get(group * 4) and a.get(group * 4 + 1) == b.get(group * 4 + 1)
+    prove a.get(group * 4 + 2) == b.get(group * 4 + 2)
+      and a.get(group * 4 + 3) == b.get(group * 4 + 3)
+    same_fields_are_equal(a.load_four(group), b.load_four(group))
+  }
+}
+
+proof fn same_fields_are_equal(a: u32, b: u32) {
+  require a < 1 << 24, b < 1 << 24, every place in 0..4 { field(a, place) == field(b, place) }
+
+  claim a == b by bits
+}

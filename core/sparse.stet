@@ -6,6 +6,8 @@
 // few slots, and adding one moves only those up to the next gap. The layout doesn't depend on the
 // order that they came in, so `==` can compare the slots.
 
+part proofs/sparse
+
 import masks
 import ./fingerprint { is_fingerprint }
 import ./packed { packed_bytes }
@@ -405,57 +407,12 @@ spec fn has_gained(slots: [u32], before: [u32], fingerprint: u32) -> Bool {
   }
 }
 
-proof fn homes_rise(size: Size) {
-  require size <= max_sparse_size
+// A set of fingerprints has just one layout, so lists that hold the same ones are equal.
+pub proof fn same_fingerprints_are_equal(a: Sparse, b: Sparse) {
+  require every each: u32 { a.has(each) == b.has(each) }
 
-  claim every a: u32 {
-    every b: u32 {
-      if a <= b { home_of(a, size) <= home_of(b, size) }
-    }
-  }
-}
+  claim a == b
 
-proof fn moving_up_gains(slots: [u32], before: [u32], fingerprint: u32, at: Int, g: Int) {
-  require is_laid_out(before), is_position(before, at, fingerprint)
-  require fingerprint != gap, not before.has(fingerprint), slots.size == before.size
-  require at <= g < before.size, before[g] == gap, every i in at..g { before[i] != gap }
-  require every i in 0..slots.size {
-    slots[i] == if i == at { fingerprint } else if at < i <= g { before[i - 1] } else { before[i] }
-  }
-
-  claim has_gained(slots, before, fingerprint)
-
-  homes_rise(slots.size)
-  one_gap_is_filled(slots, before, g)
-  prove every i in 0..slots.size {
-    i == g or slots[if at <= i < g { i + 1 } else { i }] == before[i]
-  }
-}
-
-proof fn moving_down_gains(slots: [u32], before: [u32], fingerprint: u32, at: Int, g: Int) {
-  require is_laid_out(before), is_position(before, at, fingerprint)
-  require fingerprint != gap, not before.has(fingerprint), slots.size == before.size
-  require 0 <= g < at, before[g] == gap, every i in g + 1..before.size { before[i] != gap }
-  require every i in 0..slots.size {
-    slots[i]
-      == if i == at - 1 { fingerprint } else if g <= i < at { before[i + 1] } else { before[i] }
-  }
-
-  claim has_gained(slots, before, fingerprint)
-
-  one_gap_is_filled(slots, before, g)
-  prove every i in 0..slots.size {
-    i == g or slots[if g < i < at { i - 1 } else { i }] == before[i]
-  }
-}
-
-proof fn one_gap_is_filled(slots: [u32], before: [u32], g: Int) {
-  require slots.size == before.size, g >= 0, g >= before.size or before[g] == gap
-  require every i in 0..slots.size { (slots[i] == gap) == (before[i] == gap and i != g) }
-
-  claim filled_count(slots) == filled_count(before) + Int(g < before.size)
-
-  if slots.size > 0 {
-    one_gap_is_filled(slots[..slots.size - 1], before[..before.size - 1], g)
-  }
+  same_fingerprints_count_the_same(a.slots, b.slots)
+  layouts_agree_up_to(a.slots, b.slots, a.slots.size)
 }
