@@ -59,3 +59,38 @@ pub proof fn each_fingerprint_has_a_hash(value: u32) {
 
   claim of_hash((u64(value >> 6) << 38) | (u64(1 << 50) >> rank_of(value))) == value
 }
+
+// How many different values there are.
+pub spec fn distinct_count(fingerprints: [u32]) -> Int {
+  opaque
+
+  distinct(fingerprints).size
+}
+
+spec fn distinct(fingerprints: [u32]) -> [u32] {
+  claim result.all_distinct(each => each)
+  claim every each: u32 { result.has(each) == fingerprints.has(each) }
+
+  last = fingerprints.last() else return []
+  before = distinct(fingerprints[..fingerprints.size - 1])
+  if before.has(last) { before } else { before + [last] }
+}
+
+pub proof fn a_subset_counts_no_more(part: [u32], whole: [u32]) {
+  require every each in part { whole.has(each) }
+
+  claim distinct_count(part) <= distinct_count(whole)
+
+  pigeonhole(distinct(part), each => each, distinct(whole))
+}
+
+// Any list of the same values with no repeats gives the count.
+pub proof fn count_is_size_of(fingerprints: [u32], once_each: [u32]) {
+  require once_each.all_distinct(each => each)
+  require every each: u32 { once_each.has(each) == fingerprints.has(each) }
+
+  claim distinct_count(fingerprints) == once_each.size
+
+  pigeonhole(distinct(fingerprints), each => each, once_each)
+  pigeonhole(once_each, each => each, distinct(fingerprints))
+}

@@ -9,7 +9,7 @@
 part proofs/sparse
 
 import masks
-import ./fingerprint { is_fingerprint }
+import ./fingerprint { count_is_size_of, distinct_count, is_fingerprint }
 import ./packed { packed_bytes }
 
 // With one more fingerprint than this, packed registers would be smaller.
@@ -91,10 +91,20 @@ pub inline fn Sparse.prefetch(self, fingerprint: u32) {
 
 // Adds the other list's fingerprints. Returns false, and changes nothing, if they don't all fit.
 pub simd fn Sparse.merge(edit self, other: Sparse) -> Bool {
+  claim result == (distinct_count((old self).entries() + other.entries()) <= max_sparse_size)
   claim if result {
     every each: u32 { @has(each) == ((old self).has(each) or other.has(each)) }
   } else {
     self == old self
+  }
+
+  spec ours = @entries()
+  spec both = @entries() + other.entries()
+
+  prove if (every each: u32 { not other.has(each) or @has(each) }) {
+    distinct_count(both) == @count
+  } by {
+    count_is_size_of(both, ours)
   }
 
   // Bots in one level soon have few situations that the swarm hasn't, and often none.
@@ -108,7 +118,10 @@ pub simd fn Sparse.merge(edit self, other: Sparse) -> Bool {
     if not is_near_home(each, @slots) { missing.push(each) }
   }
 
-  missing.is_empty() or @replace_with(union(@fingerprints(), missing))
+  if missing.is_empty() { return true }
+  sorted = union(@fingerprints(), missing)
+  proof count_is_size_of(both, sorted)
+  @replace_with(sorted)
 }
 
 // Returns how many bytes have been allocated for the list.
@@ -348,6 +361,14 @@ fn union(left: [u32], right: [u32]) -> List<u32> {
   both.extend(left[i..])
   both.extend(right[j..])
   both
+}
+
+// The fingerprints that the list holds.
+pub spec fn Sparse.entries(self) -> [u32] {
+  claim is_rising(result) and result.size == @count
+  claim every each: u32 { result.has(each) == @has(each) }
+
+  @slots.filter(each => each != gap)
 }
 
 pub spec fn Sparse.has(self, fingerprint: u32) -> Bool {

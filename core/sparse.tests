@@ -67,3 +67,14 @@ test "a merge gives the union" (ours: List<Entry>, theirs: List<Entry>, in_both:
   expect sparse.merge(sparse_from(theirs + in_both))
   expect sparse.fingerprints() == sorted_distinct(ours + theirs + in_both)
 }
+
+test "a merge is refused just if the union is too long" {
+  all = List.filled_by(3073, i => Entry(u32(i * 1_000_000)))
+  ours = sparse_from(all[..each(0, 1, 2000, 3072)])
+  var sparse = copy ours
+  expect sparse.merge(sparse_from(all[..3072])) and sparse.count == 3072
+  if ours.count > 0 {
+    sparse = copy ours
+    expect not sparse.merge(sparse_from(all[1..])) and sparse == ours
+  }
+}
