@@ -16,7 +16,10 @@ import splitmix
 import xxh
 import cpu/simd512
 import ./core/estimator
-import ./core/fingerprint { Register, highest_rank, of_hash, rank_of, register_count, register_of }
+import ./core/fingerprint {
+  Register, count_is_size_of, distinct_count, highest_rank, of_hash, rank_of, register_count,
+  register_of,
+}
 import ./core/packed { Packed, packed_bytes }
 import ./core/sparse { Sparse, gap, max_sparse_size }
 import ./core/text_hash { hash_of_text }
@@ -48,13 +51,14 @@ const packed_tag: u8 = 2
 // Returns a counter that has seen nothing. It allocates no memory until it does.
 pub fn Counter.new() -> Counter {
   claim every register: Register { result.rank_in(register) == 0 }
+  claim result.is_sparse() and result.entries().is_empty()
 
   Counter { form: :sparse(Sparse.new()) }
 }
 
 // Counts a situation that's described by text or bytes.
 pub fn Counter.add(edit self, situation: [u8]) {
-  claim @is_raised_from(old self, hash_of_text(situation))
+  claim @is_after(old self, [of_hash(hash_of_text(situation))])
 
   @add_hash(hash_of_text(situation))
 }
@@ -62,7 +66,7 @@ pub fn Counter.add(edit self, situation: [u8]) {
 // Counts a situation that's described by a number, such as a packed state or a Zobrist hash. The
 // number needn't look random. A situation that's also given to `add` is counted twice.
 pub inline fn Counter.add_id(edit self, situation: u64) {
-  claim @is_raised_from(old self, hash_of_id(situation))
+  claim @is_after(old self, [of_hash(hash_of_id(situation))])
 
   @add_hash(hash_of_id(situation))
 }
@@ -96,6 +100,12 @@ pub fn Counter.merge(edit self, other: Counter) {
     @rank_in(register) == max((old self).rank_in(register), other.rank_in(register))
   }
 
+  claim if other.is_sparse() {
+    @has_list_after(old self, other.entries())
+  } else {
+    not @is_sparse()
+  }
+
   match edit @form {
     :packed(registers) => add_to(edit registers, other.form)
     :sparse(list) => {
@@ -110,6 +120,12 @@ pub fn Counter.merge(edit self, other: Counter) {
 // Returns about how many different situations the counter has seen. Up to 3,072 it's usually
 // exact, and from there on its standard error is 0.8% or less.
 pub fn Counter.estimate(self) -> Int {
+  claim if @is_sparse() { result == distinct_count(@entries()) } else { result > 3072 }
+
+  prove @is_sparse() == false or distinct_count(@entries()) == @entries().size by {
+    count_is_size_of(@entries(), @entries())
+  }
+
   match @form {
     :sparse(list) => Int(list.count)
     // A counter that has grown is known to have seen more than a list holds, so growing never
@@ -126,6 +142,9 @@ pub fn Counter.is_sparse(self) -> Bool { @form is :sparse(_) }
 // Returns the most memory that the counter has allocated, which is never more than 12,288 bytes.
 pub fn Counter.heap_bytes(self) -> Int {
   claim result <= 12_288
+  claim if @is_sparse() {
+    result <= 8 * @entries().size or (@entries().size == 1 and result == 16)
+  }
 
   match @form {
     :sparse(list) => list.heap_bytes()
@@ -225,7 +244,7 @@ inline fn Counter.prefetch(self, fingerprint: u32) {
 }
 
 inline fn Counter.add_hash(edit self, hash: u64) {
-  claim @is_raised_from(old self, hash)
+  claim @is_after(old self, [of_hash(hash)])
 
   @add_fingerprint(of_hash(hash))
 }
@@ -233,8 +252,12 @@ inline fn Counter.add_hash(edit self, hash: u64) {
 inline fn Counter.add_fingerprint(edit self, fingerprint: u32) {
   proved require fingerprint != gap
 
-  claim every register: Register {
-    @rank_in(register) == max((old self).rank_in(register), highest_rank([fingerprint], register))
+  claim @has_ranks_after(old self, [fingerprint])
+  claim @has_list_after(old self, [fingerprint])
+
+  prove every register: Register {
+    highest_rank([fingerprint], register)
+      == if register == register_of(fingerprint) { Int(rank_of(fingerprint)) } else { 0 }
   }
 
   match edit @form {
@@ -246,6 +269,8 @@ inline fn Counter.add_fingerprint(edit self, fingerprint: u32) {
 // This is rare, but it's inline because its loop gets the caller's whole function a version for
 // AVX2, in which every sighting is a tenth faster.
 inline fn Counter.grow_with(edit self, fingerprint: u32) {
+  claim not @is_sparse() and @has_ranks_after(old self, [fingerprint])
+
   var registers = Packed.new()
   add_to(edit registers, @form)
   registers.raise(register_of(fingerprint), rank_of(fingerprint))
@@ -272,15 +297,31 @@ fn unpack(registers: Packed) -> List<u8> {
 // What a register holds, in either form. The claims above are written in terms of this.
 internal spec fn Counter.rank_in(self, register: Register) -> Int {
   match @form {
-    :sparse(list) => highest_rank(list.fingerprints(), register)
+    :sparse(list) => highest_rank(list.entries(), register)
     :packed(registers) => Int(registers.get(register))
   }
 }
 
-// Whether the registers are the earlier counter's, with just the hash's register raised to its
-// rank.
-spec fn Counter.is_raised_from(self, earlier: Counter, hash: u64) -> Bool {
+// The fingerprints in the counter's list. One that has grown has none.
+internal spec fn Counter.entries(self) -> [u32] {
+  if @form is :sparse(list) { list.entries() } else { [] }
+}
+
+// Whether this is what the earlier counter should be once it has met these fingerprints.
+internal spec fn Counter.is_after(self, earlier: Counter, met: [u32]) -> Bool {
+  @has_ranks_after(earlier, met) and @has_list_after(earlier, met)
+}
+
+// Each register is raised to the highest rank that it met, if that's higher.
+internal spec fn Counter.has_ranks_after(self, earlier: Counter, met: [u32]) -> Bool {
   every register: Register {
-    @rank_in(register) == max(earlier.rank_in(register), highest_rank([of_hash(hash)], register))
+    @rank_in(register) == max(earlier.rank_in(register), highest_rank(met, register))
   }
+}
+
+// A list stays one just if all its fingerprints fit, and then it has them all and no others.
+internal spec fn Counter.has_list_after(self, earlier: Counter, met: [u32]) -> Bool {
+  all = earlier.entries() + met
+  @is_sparse() == (earlier.is_sparse() and distinct_count(all) <= 3072)
+    and (not @is_sparse() or every each: u32 { @entries().has(each) == all.has(each) })
 }

@@ -94,3 +94,14 @@ pub proof fn count_is_size_of(fingerprints: [u32], once_each: [u32]) {
   pigeonhole(distinct(fingerprints), each => each, once_each)
   pigeonhole(once_each, each => each, distinct(fingerprints))
 }
+
+pub proof fn count_with_one_more(once_each: [u32], next: u32) {
+  require once_each.all_distinct(each => each)
+
+  claim distinct_count(once_each + [next]) == once_each.size + Int(not once_each.has(next))
+
+  count_is_size_of(
+    once_each + [next],
+    if once_each.has(next) { once_each } else { once_each + [next] },
+  )
+}

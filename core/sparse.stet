@@ -9,7 +9,7 @@
 part proofs/sparse
 
 import masks
-import ./fingerprint { count_is_size_of, distinct_count, is_fingerprint }
+import ./fingerprint { count_is_size_of, count_with_one_more, distinct_count, is_fingerprint }
 import ./packed { packed_bytes }
 
 // With one more fingerprint than this, packed registers would be smaller.
@@ -49,19 +49,11 @@ pub fn Sparse.write_to(self, edit out: List<u8>) { out.put_le32s(@fingerprints()
 
 // Returns the fingerprints in order, with no gaps.
 pub fn Sparse.fingerprints(self) -> List<u32> {
-  claim is_rising(result) and result.size == @count
-  claim every each: u32 { result.has(each) == @has(each) }
+  claim result == @entries()
 
   var sorted = List.filled(@slots.size, gap), count: Size = 0
   for at, each in @slots {
-    invariant count <= at and count == filled_count(@slots[..at]) and is_rising(sorted[..count])
-    invariant every value: u32 {
-      sorted[..count].has(value) == (value != gap and @slots[..at].has(value))
-    }
-
-    invariant every k in 0..count {
-      every j in at..@slots.size { sorted[k] < @slots[j] }
-    }
+    invariant count <= at and sorted[..count] == @slots[..at].filter(slot => slot != gap)
 
     // Which slots are gaps is a coin toss, so this doesn't branch on it.
     sorted[count] = each
@@ -77,8 +69,10 @@ pub inline fn Sparse.add(edit self, fingerprint: u32) -> Bool {
   proved require fingerprint != gap
 
   claim result == (old @count < max_sparse_size or (old self).has(fingerprint))
+  claim result == (distinct_count((old self).entries() + [fingerprint]) <= max_sparse_size)
   claim if result { @is_with(old self, fingerprint) } else { self == old self }
 
+  proof count_with_one_more(@entries(), fingerprint)
   is_near_home(fingerprint, @slots) or @insert(fingerprint)
 }
 
@@ -365,6 +359,8 @@ fn union(left: [u32], right: [u32]) -> List<u32> {
 
 // The fingerprints that the list holds.
 pub spec fn Sparse.entries(self) -> [u32] {
+  opaque
+
   claim is_rising(result) and result.size == @count
   claim every each: u32 { result.has(each) == @has(each) }
 
