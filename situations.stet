@@ -12,13 +12,15 @@ pub module
 // Every index, shift and sum here and in core/ has to be proved safe.
 must not panic
 
+part proofs/situations
+
 import splitmix
 import xxh
 import cpu/simd512
 import ./core/estimator
 import ./core/fingerprint {
-  Register, count_is_size_of, distinct_count, highest_rank, of_hash, rank_of, register_count,
-  register_of,
+  Register, a_subset_counts_no_more, count_is_size_of, distinct_count, highest_rank, of_hash,
+  rank_of, register_count, register_of,
 }
 import ./core/packed { Packed, packed_bytes }
 import ./core/sparse { Sparse, gap, max_sparse_size }
@@ -66,7 +68,7 @@ pub fn Counter.add(edit self, situation: [u8]) {
 // Counts a situation that's described by a number, such as a packed state or a Zobrist hash. The
 // number needn't look random. A situation that's also given to `add` is counted twice.
 pub inline fn Counter.add_id(edit self, situation: u64) {
-  claim @is_after(old self, [of_hash(hash_of_id(situation))])
+  claim @is_after(old self, [fingerprint_of_id(situation)])
 
   @add_hash(hash_of_id(situation))
 }
@@ -83,14 +85,42 @@ const block_size = 1024
 pub fn add_sightings(edit counters: [Counter], sightings: [Sighting]) {
   require sightings.all(sighting => sighting.counter < counters.size)
 
+  claim are_after(counters, old counters, sightings)
+
+  spec before = counters.list()
+
+  proof no_sightings_change_nothing(before)
+
   // So few wouldn't repay the work of setting up a block.
   if sightings.size < 16 {
-    for sighting in sightings { counters[sighting.counter].add_id(sighting.id) }
+    for at, sighting in sightings {
+      invariant are_after(counters, before, sightings[..at])
+
+      spec between = counters.list()
+
+      counters[sighting.counter].add_id(sighting.id)
+      proof one_more_sighting(counters, between, before, sightings[..at], sighting)
+      prove sightings[..at + 1] == sightings[..at] + [sighting]
+    }
+
     return
   }
 
   for start in 0..sightings.size by block_size {
-    add_block(edit counters, sightings[start..min(start + block_size, sightings.size)])
+    invariant are_after(counters, before, sightings[..start])
+
+    spec between = counters.list()
+
+    end = min(start + block_size, sightings.size)
+    add_block(edit counters, sightings[start..end])
+    proof sightings_add_up(
+      counters,
+      between,
+      before,
+      sightings[..start],
+      sightings[start..end],
+      sightings[..end],
+    )
   }
 }
 
@@ -204,36 +234,66 @@ simd fn add_block(edit counters: [Counter], sightings: [Sighting]) {
   require sightings.size <= block_size
   proved require every sighting in sightings { sighting.counter < counters.size }
 
+  claim are_after(counters, old counters, sightings)
+
+  spec before = counters.list()
+
   // Only AVX-512 can multiply 64-bit lanes, and so hash in vectors.
   simd512.enable()
   var fingerprints = [u32(0); block_size]
   for at, sighting in sightings {
     invariant every k in 0..block_size { fingerprints[k] != gap }
+    invariant every k in 0..at { fingerprints[k] == fingerprint_of_id(sightings[k].id) }
 
     fingerprints[at] = of_hash(hash_of_id(sighting.id))
   }
 
   // Each position is written at both ends of what's unfilled, and only one end moves past it.
   var order = [u16(0); block_size], sparse_count: Size = 0
+  spec var turns: [Int] = []
   for at, sighting in sightings {
     invariant every k in 0..sightings.size { order[k] < sightings.size }
+    invariant turns.size == at and every i, turn in turns {
+      (0 <= turn < sparse_count or sightings.size - (at - sparse_count) <= turn < sightings.size)
+        and order[turn] == i
+    }
 
+    spec turns = turns + [
+      if counters[sighting.counter].is_sparse() {
+        sparse_count
+      } else {
+        sightings.size - 1 - (at - sparse_count)
+      },
+    ]
     order[sparse_count] = u16(at)
     order[sightings.size - 1 - (at - sparse_count)] = u16(at)
     sparse_count += Int(counters[sighting.counter].is_sparse())
   }
 
+  spec ordered = order[..sightings.size].map(at => sightings[at])
+
+  prove every i, sighting in sightings { ordered[turns[i]] == sighting }
+  proof no_sightings_change_nothing(before)
   for turn in 0..sightings.size + lookahead {
+    invariant are_after(counters, before, ordered[..max(turn - lookahead, 0)])
+
     if turn < sightings.size {
       coming = order[turn]
       counters[sightings[coming].counter].prefetch(fingerprints[coming])
     }
 
     if turn >= lookahead {
+      spec between = counters.list()
+      spec done = ordered[..turn - lookahead]
+
       due = order[turn - lookahead]
       counters[sightings[due].counter].add_fingerprint(fingerprints[due])
+      proof one_more_sighting(counters, between, before, done, sightings[due])
+      prove ordered[..turn - lookahead + 1] == done + [sightings[due]]
     }
   }
+
+  proof order_makes_no_difference(counters, before, ordered, sightings)
 }
 
 inline fn Counter.prefetch(self, fingerprint: u32) {
@@ -309,6 +369,8 @@ internal spec fn Counter.entries(self) -> [u32] {
 
 // Whether this is what the earlier counter should be once it has met these fingerprints.
 internal spec fn Counter.is_after(self, earlier: Counter, met: [u32]) -> Bool {
+  opaque
+
   @has_ranks_after(earlier, met) and @has_list_after(earlier, met)
 }
 
@@ -324,4 +386,32 @@ internal spec fn Counter.has_list_after(self, earlier: Counter, met: [u32]) -> B
   all = earlier.entries() + met
   @is_sparse() == (earlier.is_sparse() and distinct_count(all) <= 3072)
     and (not @is_sparse() or every each: u32 { @entries().has(each) == all.has(each) })
+}
+
+internal spec fn fingerprint_of_id(id: u64) -> u32 { of_hash(hash_of_id(id)) }
+
+// Whether each counter has met just the sightings that name it.
+internal spec fn are_after(counters: [Counter], earlier: [Counter], sightings: [Sighting]) -> Bool {
+  opaque
+
+  counters.size == earlier.size
+    and every at in 0..counters.size { counters[at].is_after(earlier[at], met_by(at, sightings)) }
+}
+
+internal spec fn met_by(counter: Int, sightings: [Sighting]) -> [u32] {
+  opaque
+
+  claim every each in result {
+    any sighting in sightings {
+      sighting.counter == counter and fingerprint_of_id(sighting.id) == each
+    }
+  }
+
+  claim every sighting in sightings {
+    sighting.counter != counter or result.has(fingerprint_of_id(sighting.id))
+  }
+
+  sightings
+    .filter(sighting => sighting.counter == counter)
+    .map(sighting => fingerprint_of_id(sighting.id))
 }

@@ -1,0 +1,111 @@
+// Lemmas about how one change to a counter follows another.
+
+part of situations
+
+internal proof fn meeting_nothing_changes_nothing(counter: Counter) {
+  claim counter.is_after(counter, [])
+
+  count_is_size_of(counter.entries() + [], counter.entries())
+}
+
+// Meeting some fingerprints and then some more is the same as meeting them all, in any order and
+// with any repetition.
+internal proof fn meetings_add_up(
+  last: Counter,
+  between: Counter,
+  first: Counter,
+  early: [u32],
+  late: [u32],
+  all: [u32],
+) {
+  require between.is_after(first, early), last.is_after(between, late)
+  require every each: u32 { all.has(each) == (early.has(each) or late.has(each)) }
+
+  claim last.is_after(first, all)
+
+  prove last.has_ranks_after(first, all) by {
+    prove every register: Register {
+      highest_rank(all, register)
+        == max(highest_rank(early, register), highest_rank(late, register))
+    }
+  }
+
+  prove last.has_list_after(first, all) by {
+    a_subset_counts_no_more(first.entries() + early, first.entries() + all)
+    if between.is_sparse() {
+      a_subset_counts_no_more(between.entries() + late, first.entries() + all)
+      a_subset_counts_no_more(first.entries() + all, between.entries() + late)
+    }
+  }
+}
+
+internal proof fn no_sightings_change_nothing(counters: [Counter]) {
+  claim are_after(counters, counters, [])
+
+  prove every at in 0..counters.size { counters[at].is_after(counters[at], met_by(at, [])) } by {
+    meeting_nothing_changes_nothing(counters[at])
+    prove met_by(at, []) == []
+  }
+}
+
+proof fn sightings_add_up(
+  last: [Counter],
+  between: [Counter],
+  first: [Counter],
+  early: [Sighting],
+  late: [Sighting],
+  all: [Sighting],
+) {
+  require are_after(between, first, early), are_after(last, between, late)
+  require every each: Sighting { all.has(each) == (early.has(each) or late.has(each)) }
+
+  claim are_after(last, first, all)
+
+  prove last.size == between.size and between.size == first.size
+  prove every at in 0..last.size { last[at].is_after(first[at], met_by(at, all)) } by {
+    meetings_add_up(
+      last[at],
+      between[at],
+      first[at],
+      met_by(at, early),
+      met_by(at, late),
+      met_by(at, all),
+    )
+  }
+}
+
+internal proof fn one_more_sighting(
+  last: [Counter],
+  between: [Counter],
+  first: [Counter],
+  done: [Sighting],
+  next: Sighting,
+) {
+  require are_after(between, first, done), last.size == between.size, next.counter < last.size
+  require last[next.counter].is_after(between[next.counter], [fingerprint_of_id(next.id)])
+  require every at in 0..last.size { at == next.counter or identical(last[at], between[at]) }
+
+  claim are_after(last, first, done + [next])
+
+  prove every at in 0..last.size { last[at].is_after(between[at], met_by(at, [next])) } by {
+    meeting_nothing_changes_nothing(last[at])
+    prove met_by(at, [next]) == if at == next.counter { [fingerprint_of_id(next.id)] } else { [] }
+  }
+
+  sightings_add_up(last, between, first, done, [next], done + [next])
+}
+
+proof fn order_makes_no_difference(
+  counters: [Counter],
+  earlier: [Counter],
+  taken: [Sighting],
+  given: [Sighting],
+) {
+  require are_after(counters, earlier, taken)
+  require every each: Sighting { taken.has(each) == given.has(each) }
+
+  claim are_after(counters, earlier, given)
+
+  no_sightings_change_nothing(counters)
+  sightings_add_up(counters, counters, earlier, taken, [], given)
+}
