@@ -60,7 +60,7 @@ pub fn Counter.new() -> Counter {
 
 // Counts a situation that's described by text or bytes.
 pub fn Counter.add(edit self, situation: [u8]) {
-  claim @is_after(old self, [of_hash(hash_of_text(situation))])
+  claim @is_after(old self, [fingerprint_of_text(situation)])
 
   @add_hash(hash_of_text(situation))
 }
@@ -387,6 +387,8 @@ internal spec fn Counter.has_list_after(self, earlier: Counter, met: [u32]) -> B
   @is_sparse() == (earlier.is_sparse() and distinct_count(all) <= 3072)
     and (not @is_sparse() or every each: u32 { @entries().has(each) == all.has(each) })
 }
+
+internal spec fn fingerprint_of_text(text: [u8]) -> u32 { of_hash(xxh.xxh64_spec(text, 0)) }
 
 internal spec fn fingerprint_of_id(id: u64) -> u32 { of_hash(hash_of_id(id)) }
 
