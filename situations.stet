@@ -19,11 +19,13 @@ import xxh
 import cpu/simd512
 import ./core/estimator
 import ./core/fingerprint {
-  Register, a_subset_counts_no_more, count_is_size_of, distinct_count, highest_rank, of_hash,
-  rank_of, register_count, register_of,
+  Register, a_subset_counts_no_more, count_is_size_of, distinct_count, highest_rank, is_fingerprint,
+  max_rank, of_hash, rank_of, ranks_of_a_union, register_count, register_of,
 }
-import ./core/packed { Packed, packed_bytes }
-import ./core/sparse { Sparse, gap, max_sparse_size }
+import ./core/packed {
+  Packed, grown_registers_are_reachable, packed_bytes, raised_registers_are_reachable,
+}
+import ./core/sparse { Sparse, max_sparse_size }
 import ./core/text_hash { hash_of_text }
 
 type Form = sparse(Sparse) | packed(Packed)
@@ -31,6 +33,8 @@ type Form = sparse(Sparse) | packed(Packed)
 // Two counters that have seen the same situations are equal, however they came to see them. A
 // test of its own for `==` would stop callers from using a counter as a key.
 pub type Counter { form: Form }
+  // No call makes a counter that `from_bytes` would refuse.
+  claim is_reachable(@form)
 
 pub Counter is Equal
 
@@ -137,11 +141,20 @@ pub fn Counter.merge(edit self, other: Counter) {
   }
 
   match edit @form {
-    :packed(registers) => add_to(edit registers, other.form)
+    :packed(registers) => {
+      spec before = registers
+      add_to(edit registers, other.form)
+      proof merged_registers_are_reachable(registers, :packed(before), other.form)
+    }
     :sparse(list) => {
-      if other.form is :sparse(theirs) and list.merge(theirs) { return }
+      if other.form is :sparse(theirs) and list.merge(theirs) {
+        proof ranks_of_a_union(list.entries(), (old self).entries(), theirs.entries())
+        return
+      }
+
       var registers = pack(list.fingerprints())
       add_to(edit registers, other.form)
+      proof merged_registers_are_reachable(registers, :sparse(list), other.form)
       @form = :packed(registers)
     }
   }
@@ -242,7 +255,6 @@ simd fn add_block(edit counters: [Counter], sightings: [Sighting]) {
   simd512.enable()
   var fingerprints = [u32(0); block_size]
   for at, sighting in sightings {
-    invariant every k in 0..block_size { fingerprints[k] != gap }
     invariant every k in 0..at { fingerprints[k] == fingerprint_of_id(sightings[k].id) }
 
     fingerprints[at] = of_hash(hash_of_id(sighting.id))
@@ -310,7 +322,7 @@ inline fn Counter.add_hash(edit self, hash: u64) {
 }
 
 inline fn Counter.add_fingerprint(edit self, fingerprint: u32) {
-  proved require fingerprint != gap
+  proved require is_fingerprint(fingerprint)
 
   claim @has_ranks_after(old self, [fingerprint])
   claim @has_list_after(old self, [fingerprint])
@@ -321,23 +333,40 @@ inline fn Counter.add_fingerprint(edit self, fingerprint: u32) {
   }
 
   match edit @form {
-    :packed(registers) => registers.raise(register_of(fingerprint), rank_of(fingerprint))
-    :sparse(list) => if not list.add(fingerprint) { @grow_with(fingerprint) }
+    :packed(registers) => {
+      spec before = registers
+      registers.raise(register_of(fingerprint), rank_of(fingerprint))
+      proof raised_registers_are_reachable(registers, before)
+    }
+    :sparse(list) => if list.add(fingerprint) {
+      proof ranks_of_a_union(list.entries(), (old self).entries(), [fingerprint])
+    } else {
+      @grow_with(fingerprint)
+    }
   }
 }
 
 // This is rare, but it's inline because its loop gets the caller's whole function a version for
 // AVX2, in which every sighting is a tenth faster.
 inline fn Counter.grow_with(edit self, fingerprint: u32) {
+  proved require is_fingerprint(fingerprint),
+    distinct_count(@entries() + [fingerprint]) > max_sparse_size
+  proved require @is_sparse()
+
   claim not @is_sparse() and @has_ranks_after(old self, [fingerprint])
 
   var registers = Packed.new()
   add_to(edit registers, @form)
   registers.raise(register_of(fingerprint), rank_of(fingerprint))
+  proof grown_registers_are_reachable(registers, @entries() + [fingerprint])
   @form = :packed(registers)
 }
 
 inline fn add_to(edit registers: Packed, form: Form) {
+  claim every register: Register {
+    registers.get(register) == max(Int((old registers).get(register)), form.rank_in(register))
+  }
+
   match form {
     :sparse(list) => registers.add_all(list.fingerprints())
     :packed(theirs) => registers.merge(theirs)
@@ -355,10 +384,19 @@ fn unpack(registers: Packed) -> List<u8> {
 }
 
 // What a register holds, in either form. The claims above are written in terms of this.
-internal spec fn Counter.rank_in(self, register: Register) -> Int {
-  match @form {
+internal spec fn Counter.rank_in(self, register: Register) -> Int { @form.rank_in(register) }
+
+spec fn Form.rank_in(self, register: Register) -> Int {
+  match self {
     :sparse(list) => highest_rank(list.entries(), register)
     :packed(registers) => Int(registers.get(register))
+  }
+}
+
+spec fn is_reachable(form: Form) -> Bool {
+  match form {
+    :sparse(list) => list.is_reachable()
+    :packed(registers) => registers.is_reachable()
   }
 }
 

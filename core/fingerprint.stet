@@ -105,3 +105,31 @@ pub proof fn count_with_one_more(once_each: [u32], next: u32) {
     if once_each.has(next) { once_each } else { once_each + [next] },
   )
 }
+
+// Of a register's fingerprints, just those whose middle bits are 1,024 or more have a rank under 3.
+pub proof fn low_ranks_are_few(fingerprints: [u32], register: Register) {
+  require every each in fingerprints {
+    is_fingerprint(each) and register_of(each) == register and rank_of(each) <= 2
+  }
+
+  claim distinct_count(fingerprints) <= 3072
+
+  spec once_each = distinct(fingerprints)
+  prove every each in once_each {
+    1024 <= each / 64 % 4096
+      and each
+        == register * (1 << 18)
+          + each / 64 % 4096 * 64
+          + if each / 64 % 4096 < 2048 { 2 } else { 1 }
+  }
+
+  pigeonhole_in_range(once_each, each => Int(each) / 64 % 4096, 1024, 4096)
+}
+
+pub proof fn ranks_of_a_union(both: [u32], a: [u32], b: [u32]) {
+  require every each: u32 { both.has(each) == (a.has(each) or b.has(each)) }
+
+  claim every register: Register {
+    highest_rank(both, register) == max(highest_rank(a, register), highest_rank(b, register))
+  }
+}

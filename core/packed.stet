@@ -2,7 +2,8 @@
 // from the lowest bit of the first byte.
 
 import ./fingerprint {
-  Rank, Register, highest_rank, max_rank, rank_of, register_count, register_of,
+  Rank, Register, distinct_count, highest_rank, is_fingerprint, low_ranks_are_few, max_rank,
+  rank_of, register_count, register_of,
 }
 
 pub const packed_bytes = register_count * 6 / 8
@@ -217,6 +218,12 @@ inline fn locate(register: Register) -> (Int, Int) {
 
 // Whether some sightings would leave a counter with these registers.
 pub spec fn Packed.is_reachable(self) -> Bool {
+  opaque
+
+  claim if result {
+    every register: Register { @get(register) <= max_rank }
+  }
+
   @hides_more_than_a_list() and every register: Register { @get(register) <= max_rank }
 }
 
@@ -230,6 +237,32 @@ spec fn Packed.hides_more_than_a_list(self) -> Bool {
 }
 
 spec fn field(word: u32, place: Int) -> u32 { (word >> (place * 6)) & 63 }
+
+// Registers that have taken in more fingerprints than a list holds are ones that bytes may bring.
+pub proof fn grown_registers_are_reachable(registers: Packed, fingerprints: [u32]) {
+  require distinct_count(fingerprints) > 3072, every each in fingerprints { is_fingerprint(each) }
+  require every register: Register {
+    registers.get(register) == highest_rank(fingerprints, register)
+  }
+
+  claim registers.is_reachable()
+
+  prove every each in fingerprints {
+    0 < rank_of(each) <= max_rank and rank_of(each) <= registers.get(register_of(each))
+  }
+
+  if not registers.hides_more_than_a_list() {
+    low_ranks_are_few(fingerprints, register_of(fingerprints.first() else 0))
+  }
+}
+
+// So are any that have been raised from those, or merged with them.
+pub proof fn raised_registers_are_reachable(registers: Packed, earlier: Packed) {
+  require earlier.is_reachable()
+  require every register: Register { earlier.get(register) <= registers.get(register) <= max_rank }
+
+  claim registers.is_reachable()
+}
 
 // Every bit belongs to a register, so `==` compares just the registers.
 pub proof fn same_registers_are_equal(a: Packed, b: Packed) {

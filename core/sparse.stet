@@ -33,8 +33,11 @@ pub Sparse is Equal
 
 pub fn Sparse.new() -> Sparse { Sparse {} }
 
-// Returns none unless the bytes are rising little-endian fingerprints, and few enough for a list.
+// Returns none unless the bytes are rising little-endian fingerprints of hashes, and few enough for
+// a list.
 pub simd fn Sparse.from_bytes(bytes: [u8]) -> Sparse? {
+  claim if result is some(list) { list.is_reachable() }
+
   if bytes.size % 4 != 0 or bytes.size / 4 > max_sparse_size { return none }
   fingerprints = bytes.load_le32s(each => each)
   if fingerprints.count(each => not is_fingerprint(each)) > 0 { return none }
@@ -365,6 +368,11 @@ pub spec fn Sparse.entries(self) -> [u32] {
   claim every each: u32 { result.has(each) == @has(each) }
 
   @slots.filter(each => each != gap)
+}
+
+// Whether some sightings would leave a counter with this list.
+pub spec fn Sparse.is_reachable(self) -> Bool {
+  every each in @entries() { is_fingerprint(each) }
 }
 
 pub spec fn Sparse.has(self, fingerprint: u32) -> Bool {

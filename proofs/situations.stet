@@ -23,13 +23,7 @@ internal proof fn meetings_add_up(
 
   claim last.is_after(first, all)
 
-  prove last.has_ranks_after(first, all) by {
-    prove every register: Register {
-      highest_rank(all, register)
-        == max(highest_rank(early, register), highest_rank(late, register))
-    }
-  }
-
+  prove last.has_ranks_after(first, all) by { ranks_of_a_union(all, early, late) }
   prove last.has_list_after(first, all) by {
     a_subset_counts_no_more(first.entries() + early, first.entries() + all)
     if between.is_sparse() {
@@ -108,4 +102,26 @@ proof fn order_makes_no_difference(
 
   no_sightings_change_nothing(counters)
   sightings_add_up(counters, counters, earlier, taken, [], given)
+}
+
+proof fn merged_registers_are_reachable(merged: Packed, a: Form, b: Form) {
+  require is_reachable(a), is_reachable(b)
+  require every register: Register {
+    merged.get(register) == max(a.rank_in(register), b.rank_in(register))
+  }
+
+  require if a is :sparse(ours) and b is :sparse(theirs) {
+    distinct_count(ours.entries() + theirs.entries()) > max_sparse_size
+  }
+
+  claim merged.is_reachable()
+
+  prove every register: Register { a.rank_in(register) <= max_rank }
+  prove every register: Register { b.rank_in(register) <= max_rank }
+
+  if a is :packed(ours) { raised_registers_are_reachable(merged, ours) }
+  if b is :packed(theirs) { raised_registers_are_reachable(merged, theirs) }
+  if a is :sparse(ours) and b is :sparse(theirs) {
+    grown_registers_are_reachable(merged, ours.entries() + theirs.entries())
+  }
 }
