@@ -1,7 +1,7 @@
 // The package's main law, as a function that makes the real calls. It's only here to be proved.
 
 import ./core/fingerprint { Register, of_hash, rank_of, register_of }
-import ./situations { Counter, hash_of_id }
+import ./situations { Counter, hash_of_id, same_bytes_are_equal }
 
 // Any number of bots each count their own ids, and are merged. One counter is given the same ids,
 // in any order and with any repetition. The two end with the same registers.
@@ -26,6 +26,16 @@ pub fn swarm_matches_one_counter(bots: [List<u64>], everything: [u64]) -> Bool {
   }
 
   swarm.registers() == single.registers()
+}
+
+// Any counter arrives as itself.
+pub fn bytes_read_back(counter: Counter) -> Bool {
+  claim succeeds and result
+
+  bytes = counter.to_bytes()
+  arrived = Counter.from_bytes(bytes)
+  proof same_bytes_are_equal(arrived, counter, bytes)
+  arrived == counter
 }
 
 fn count(ids: [u64]) -> Counter {

@@ -25,7 +25,7 @@ import ./core/fingerprint {
 import ./core/packed {
   Packed, grown_registers_are_reachable, packed_bytes, raised_registers_are_reachable,
 }
-import ./core/sparse { Sparse, max_sparse_size }
+import ./core/sparse { Sparse, max_sparse_size, same_fingerprints_are_equal }
 import ./core/text_hash { hash_of_text }
 
 type Form = sparse(Sparse) | packed(Packed)
@@ -209,6 +209,8 @@ pub fn Counter.registers(self) -> List<u8> {
 // Writes the counter in at most 12,293 bytes, to be saved or sent to another bot: a tag for its
 // form, its fingerprints or its registers, and then the XXH32 of all that, in little-endian order.
 pub fn Counter.to_bytes(self) -> List<u8> {
+  claim @is_written_as(result) and result.size <= 12_293
+
   var bytes = List<u8>()
   bytes.reserve_exact(1 + (if @form is :sparse(list) { 4 * list.count } else { packed_bytes }) + 4)
   match @form {
@@ -229,6 +231,17 @@ pub fn Counter.to_bytes(self) -> List<u8> {
 
 // Reads what `to_bytes` wrote.
 pub fn Counter.from_bytes(bytes: [u8]) -> Counter fails Unreadable {
+  claim if succeeds { result.is_written_as(bytes) }
+  claim every sent: Counter {
+    if sent.is_written_as(bytes) { succeeds }
+  }
+
+  claim if has_good_checksum(bytes) and bytes[0] != 1 and bytes[0] != 2 {
+    fails :unknown_format
+  } else {
+    succeeds or fails :damaged
+  }
+
   end = bytes.size - 4
   if end < 1 or bytes.load_le32(end) != xxh.xxh32(bytes[..end]) { fail :damaged }
   body = bytes[1..end]
@@ -454,4 +467,17 @@ internal spec fn met_by(counter: Int, sightings: [Sighting]) -> [u32] {
   sightings
     .filter(sighting => sighting.counter == counter)
     .map(sighting => fingerprint_of_id(sighting.id))
+}
+
+// The format, with its tags spelled out, since counters that were saved depend on them.
+internal spec fn Counter.is_written_as(self, bytes: [u8]) -> Bool {
+  has_good_checksum(bytes) and match @form {
+    :sparse(list) => bytes[0] == 1 and list.is_written_as(bytes[1..bytes.size - 4])
+    :packed(registers) => bytes[0] == 2 and registers.is_written_as(bytes[1..bytes.size - 4])
+  }
+}
+
+spec fn has_good_checksum(bytes: [u8]) -> Bool {
+  end = bytes.size - 4
+  end >= 1 and bytes.load_le32(end) == xxh.xxh32_spec(bytes[..end], 0)
 }

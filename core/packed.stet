@@ -28,11 +28,18 @@ pub fn Packed.new() -> Packed {
 
 // Returns none unless the bytes are the right size, and are registers that a counter could have.
 pub fn Packed.from_bytes(bytes: [u8]) -> Packed? {
-  claim if result is some(registers) { registers.is_reachable() }
+  claim if result is some(registers) { registers.is_reachable() and registers.is_written_as(bytes) }
+  claim every written: Packed {
+    if written.is_reachable() and written.is_written_as(bytes) { result is not none }
+  }
 
   if bytes.size != packed_bytes { return none }
   var registers = Packed.new()
   registers.bytes.value[..].copy_from(bytes)
+  prove every written: Packed {
+    if written.is_written_as(bytes) { written == registers }
+  }
+
   if registers.has_real_ranks() and registers.has_outgrown_a_list() { registers } else { none }
 }
 
@@ -78,7 +85,12 @@ fn Packed.has_outgrown_a_list(self) -> Bool {
   false
 }
 
-pub fn Packed.write_to(self, edit out: List<u8>) { out.extend(@bytes.value) }
+pub fn Packed.write_to(self, edit out: List<u8>) {
+  claim out.size >= old out.size and out[..old out.size] == old out
+  claim @is_written_as(out[old out.size..])
+
+  out.extend(@bytes.value)
+}
 
 pub inline fn Packed.get(self, register: Register) -> Rank {
   u8((@load_four(register / 4) >> (register % 4 * 6)) & 63)
@@ -215,6 +227,8 @@ inline fn locate(register: Register) -> (Int, Int) {
   at = ((register >> 1) * 3) >> 1
   (at, register * 6 - at * 8)
 }
+
+pub spec fn Packed.is_written_as(self, bytes: [u8]) -> Bool { bytes == @bytes.value[..] }
 
 // Whether some sightings would leave a counter with these registers.
 pub spec fn Packed.is_reachable(self) -> Bool {

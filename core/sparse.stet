@@ -36,19 +36,33 @@ pub fn Sparse.new() -> Sparse { Sparse {} }
 // Returns none unless the bytes are rising little-endian fingerprints of hashes, and few enough for
 // a list.
 pub simd fn Sparse.from_bytes(bytes: [u8]) -> Sparse? {
-  claim if result is some(list) { list.is_reachable() }
+  claim if result is some(list) { list.is_reachable() and list.is_written_as(bytes) }
+  claim every list: Sparse {
+    if list.is_reachable() and list.is_written_as(bytes) { result is not none }
+  }
 
   if bytes.size % 4 != 0 or bytes.size / 4 > max_sparse_size { return none }
   fingerprints = bytes.load_le32s(each => each)
+  prove every list: Sparse {
+    if list.is_written_as(bytes) { list.entries() == fingerprints }
+  }
+
   if fingerprints.count(each => not is_fingerprint(each)) > 0 { return none }
   for at in 1..fingerprints.size {
     if fingerprints[at - 1] >= fingerprints[at] { return none }
   }
 
-  Sparse.of(fingerprints)
+  list = Sparse.of(fingerprints)
+  proof same_members_sorted(list.entries(), fingerprints, (a, b) => a < b)
+  list
 }
 
-pub fn Sparse.write_to(self, edit out: List<u8>) { out.put_le32s(@fingerprints(), each => each) }
+pub fn Sparse.write_to(self, edit out: List<u8>) {
+  claim out.size >= old out.size and out[..old out.size] == old out
+  claim @is_written_as(out[old out.size..])
+
+  out.put_le32s(@fingerprints(), each => each)
+}
 
 // Returns the fingerprints in order, with no gaps.
 pub fn Sparse.fingerprints(self) -> List<u32> {
@@ -373,6 +387,10 @@ pub spec fn Sparse.entries(self) -> [u32] {
 // Whether some sightings would leave a counter with this list.
 pub spec fn Sparse.is_reachable(self) -> Bool {
   every each in @entries() { is_fingerprint(each) }
+}
+
+pub spec fn Sparse.is_written_as(self, bytes: [u8]) -> Bool {
+  bytes.size == 4 * @count and every at, each in @entries() { bytes.load_le32(4 * at) == each }
 }
 
 pub spec fn Sparse.has(self, fingerprint: u32) -> Bool {

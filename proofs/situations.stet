@@ -125,3 +125,14 @@ proof fn merged_registers_are_reachable(merged: Packed, a: Form, b: Form) {
     grown_registers_are_reachable(merged, ours.entries() + theirs.entries())
   }
 }
+
+internal proof fn same_bytes_are_equal(a: Counter, b: Counter, bytes: [u8]) {
+  require a.is_written_as(bytes), b.is_written_as(bytes)
+
+  claim a == b
+
+  if a.form is :sparse(ours) and b.form is :sparse(theirs) {
+    prove ours.entries() == theirs.entries()
+    same_fingerprints_are_equal(ours, theirs)
+  }
+}
