@@ -1,70 +1,215 @@
-// The package's main law, as a function that makes the real calls. It's only here to be proved.
+// The package's laws, as functions that make the real calls. They're only here to be proved.
 
-import ./core/fingerprint { Register, of_hash, rank_of, register_of }
-import ./situations { Counter, hash_of_id, same_bytes_are_equal }
+import ./situations {
+  Counter, Sighting, add_sightings, fingerprint_of_id, fingerprint_of_text,
+  meeting_nothing_changes_nothing, meetings_add_up, merges_add_up, met_by, same_bytes_are_equal,
+  same_meetings_are_equal,
+}
 
-// Any number of bots each count their own ids, and are merged. One counter is given the same ids,
-// in any order and with any repetition. The two end with the same registers.
-pub fn swarm_matches_one_counter(bots: [List<u64>], everything: [u64]) -> Bool {
-  proved require every id in everything {
-    any ids in bots { ids.has(id) }
+pub type Situation = id(u64) | text(List<u8>)
+
+// One thing that happens in a swarm. The numbers are the positions of counters, and for a merge the
+// first takes in the second.
+pub type Step =
+  | meet(Size, Situation)
+  | batch(List<Sighting>)
+  | merge(Size, Size)
+  | merge_as_bytes(Size, Size)
+
+// A swarm's counters meet situations and are merged, in any order and to any depth. Another counter
+// is given all that has reached one of them, in any order and with any repetition. The two are
+// equal, so they have the same registers, form, estimate and bytes.
+pub fn swarm_matches_one_counter(
+  size: Size,
+  steps: [Step],
+  chosen: Size,
+  everything: [Situation],
+) -> Bool {
+  require chosen < size
+  proved require every each: Situation { everything.has(each) == reached(chosen, steps).has(each) }
+
+  claim succeeds and result
+
+  var swarm = List.filled(size, Counter.new())
+  proof meeting_nothing_changes_nothing(Counter.new())
+  for at, step in steps {
+    invariant swarm.size == size and have_seen(swarm, steps[..at])
+
+    take_step(edit swarm, step, proof_only(steps[..at].list()))
+    prove steps[..at + 1] == steps[..at] + [step]
   }
 
-  proved require every ids in bots {
-    every id in ids { everything.has(id) }
-  }
-
-  claim result
-
-  single = count(everything)
-  var swarm = Counter.new()
-  for at, ids in bots {
-    invariant every register: Register { swarm.rank_in(register) <= single.rank_in(register) }
-    invariant every earlier in bots[..at] { covers(swarm, earlier) }
-
-    swarm.merge(count(ids))
-  }
-
-  swarm.registers() == single.registers()
+  single = after_meeting(Counter.new(), everything)
+  proof same_situations_are_equal(
+    swarm[chosen],
+    single,
+    Counter.new(),
+    reached(chosen, steps),
+    everything,
+  )
+  swarm[chosen] == single
 }
 
 // Any counter arrives as itself.
 pub fn bytes_read_back(counter: Counter) -> Bool {
   claim succeeds and result
 
-  bytes = counter.to_bytes()
-  arrived = Counter.from_bytes(bytes)
-  proof same_bytes_are_equal(arrived, counter, bytes)
-  arrived == counter
+  sent_as_bytes(counter) == counter
 }
 
-fn count(ids: [u64]) -> Counter {
-  claim covers(result, ids) and comes_from(result, ids)
+// The situations that a counter has met itself, or that merges have brought it.
+spec fn reached(counter: Int, steps: [Step]) -> [Situation] {
+  last = steps.last() else return []
+  earlier = steps[..steps.size - 1]
+  reached(counter, earlier) + match last {
+    :meet(by, situation) => if by == counter { [situation] } else { [] }
+    :batch(sightings) => named_in(counter, sightings)
+    :merge(into, from) | :merge_as_bytes(into, from) => if into == counter {
+      reached(from, earlier)
+    } else {
+      []
+    }
+  }
+}
 
-  var counter = Counter.new()
-  for at, id in ids {
-    invariant covers(counter, ids[..at]) and comes_from(counter, ids[..at])
+spec fn named_in(counter: Int, sightings: [Sighting]) -> [Situation] {
+  sightings.filter(each => each.counter == counter).map(each => Situation.id(each.id))
+}
 
-    counter.add_id(id)
+fn take_step(edit swarm: [Counter], step: Step, earlier: ProofOnly<List<Step>>) {
+  proved require have_seen(swarm, earlier)
+
+  claim succeeds and have_seen(swarm, earlier + [step])
+
+  spec before = swarm.list()
+
+  match step {
+    :meet(by, situation) => meet(edit swarm[by], situation)
+    :batch(sightings) => add_sightings(edit swarm, sightings)
+    :merge(into, from) => swarm[into].merge(copy swarm[from])
+    :merge_as_bytes(into, from) => swarm[into].merge(sent_as_bytes(swarm[from]))
+  }
+
+  prove every at in 0..swarm.size { has_seen(swarm[at], reached(at, earlier + [step])) } by {
+    spec had = reached(at, earlier)
+    prove (earlier + [step])[..earlier.size] == earlier
+    unfold reached(at, earlier + [step])
+    if step is :meet(by, situation) and by == at {
+      situations_add_up(swarm[at], before[at], Counter.new(), had, [situation])
+    }
+
+    if step is :batch(sightings) {
+      prove met_by(at, sightings) == fingerprints_of(named_in(at, sightings))
+      situations_add_up(swarm[at], before[at], Counter.new(), had, named_in(at, sightings))
+    }
+
+    if step is :merge(into, from) | :merge_as_bytes(into, from) and into == at {
+      merges_add_up(
+        swarm[at],
+        before[at],
+        before[from],
+        fingerprints_of(had),
+        fingerprints_of(reached(from, earlier)),
+      )
+      prove fingerprints_of(had + reached(from, earlier))
+        == fingerprints_of(had) + fingerprints_of(reached(from, earlier))
+    }
+  }
+}
+
+fn meet(edit counter: Counter, situation: Situation) {
+  claim counter.is_after(old counter, fingerprints_of([situation]))
+
+  prove fingerprints_of([situation]) == [fingerprint_of(situation)]
+  match situation {
+    :id(id) => counter.add_id(id)
+    :text(text) => counter.add(text)
+  }
+}
+
+fn after_meeting(start: Counter, met: [Situation]) -> Counter {
+  claim result.is_after(start, fingerprints_of(met))
+
+  var counter = copy start
+  proof meeting_nothing_changes_nothing(start)
+  for at, situation in met {
+    invariant counter.is_after(start, fingerprints_of(met[..at]))
+
+    spec before = counter
+
+    meet(edit counter, situation)
+    proof situations_add_up(counter, before, start, met[..at], [situation])
+    prove met[..at + 1] == met[..at] + [situation]
   }
 
   counter
 }
 
-// No id has been lost.
-spec fn covers(counter: Counter, ids: [u64]) -> Bool {
-  every id in ids { counter.rank_in(register_for(id)) >= rank_for(id) }
+fn sent_as_bytes(counter: Counter) -> Counter {
+  claim succeeds and result == counter
+
+  bytes = counter.to_bytes()
+  arrived = Counter.from_bytes(bytes)
+  proof same_bytes_are_equal(arrived, counter, bytes)
+  arrived
 }
 
-// No rank has been made up.
-spec fn comes_from(counter: Counter, ids: [u64]) -> Bool {
-  every register: Register {
-    counter.rank_in(register) == 0 or any id in ids {
-      register_for(id) == register and rank_for(id) == counter.rank_in(register)
-    }
+spec fn have_seen(swarm: [Counter], steps: [Step]) -> Bool {
+  every at in 0..swarm.size { has_seen(swarm[at], reached(at, steps)) }
+}
+
+spec fn has_seen(counter: Counter, met: [Situation]) -> Bool {
+  counter.is_after(Counter.new(), fingerprints_of(met))
+}
+
+spec fn fingerprints_of(met: [Situation]) -> [u32] { met.map(each => fingerprint_of(each)) }
+
+spec fn fingerprint_of(situation: Situation) -> u32 {
+  opaque
+
+  match situation {
+    :id(id) => fingerprint_of_id(id)
+    :text(text) => fingerprint_of_text(text)
   }
 }
 
-spec fn register_for(id: u64) -> Register { register_of(of_hash(hash_of_id(id))) }
+proof fn situations_add_up(
+  last: Counter,
+  between: Counter,
+  first: Counter,
+  early: [Situation],
+  late: [Situation],
+) {
+  require between.is_after(first, fingerprints_of(early)),
+    last.is_after(between, fingerprints_of(late))
 
-spec fn rank_for(id: u64) -> Int { Int(rank_of(of_hash(hash_of_id(id)))) }
+  claim last.is_after(first, fingerprints_of(early + late))
+
+  prove fingerprints_of(early + late) == fingerprints_of(early) + fingerprints_of(late)
+
+  meetings_add_up(
+    last,
+    between,
+    first,
+    fingerprints_of(early),
+    fingerprints_of(late),
+    fingerprints_of(early + late),
+  )
+}
+
+proof fn same_situations_are_equal(
+  a: Counter,
+  b: Counter,
+  start: Counter,
+  ours: [Situation],
+  theirs: [Situation],
+) {
+  require a.is_after(start, fingerprints_of(ours)), b.is_after(start, fingerprints_of(theirs))
+  require every each: Situation { ours.has(each) == theirs.has(each) }
+
+  claim a == b
+
+  meeting_nothing_changes_nothing(a)
+  meetings_add_up(a, a, start, fingerprints_of(ours), [], fingerprints_of(theirs))
+  same_meetings_are_equal(a, b, start, fingerprints_of(theirs))
+}

@@ -24,6 +24,7 @@ import ./core/fingerprint {
 }
 import ./core/packed {
   Packed, grown_registers_are_reachable, packed_bytes, raised_registers_are_reachable,
+  same_registers_are_equal,
 }
 import ./core/sparse { Sparse, max_sparse_size, same_fingerprints_are_equal }
 import ./core/text_hash { hash_of_text }

@@ -33,6 +33,53 @@ internal proof fn meetings_add_up(
   }
 }
 
+// `is_after` allows just one counter.
+internal proof fn same_meetings_are_equal(a: Counter, b: Counter, earlier: Counter, met: [u32]) {
+  require a.is_after(earlier, met), b.is_after(earlier, met)
+
+  claim a == b
+
+  unfold a.is_after(earlier, met)
+  unfold b.is_after(earlier, met)
+  if a.form is :sparse(ours) and b.form is :sparse(theirs) {
+    same_fingerprints_are_equal(ours, theirs)
+  }
+
+  if a.form is :packed(ours) and b.form is :packed(theirs) {
+    same_registers_are_equal(ours, theirs)
+  }
+}
+
+// Merging two counters is the same as one of them meeting all that both have.
+internal proof fn merges_add_up(
+  merged: Counter,
+  a: Counter,
+  b: Counter,
+  ours: [u32],
+  theirs: [u32],
+) {
+  require a.is_after(Counter.new(), ours), b.is_after(Counter.new(), theirs)
+  require every register: Register {
+    merged.rank_in(register) == max(a.rank_in(register), b.rank_in(register))
+  }
+
+  require if b.is_sparse() { merged.has_list_after(a, b.entries()) } else { not merged.is_sparse() }
+
+  claim merged.is_after(Counter.new(), ours + theirs)
+
+  unfold b.is_after(Counter.new(), theirs)
+  prove merged.has_ranks_after(a, theirs)
+  prove merged.has_list_after(a, theirs) by {
+    a_subset_counts_no_more(Counter.new().entries() + theirs, a.entries() + theirs)
+    if b.is_sparse() {
+      a_subset_counts_no_more(a.entries() + b.entries(), a.entries() + theirs)
+      a_subset_counts_no_more(a.entries() + theirs, a.entries() + b.entries())
+    }
+  }
+
+  meetings_add_up(merged, a, Counter.new(), ours, theirs, ours + theirs)
+}
+
 internal proof fn no_sightings_change_nothing(counters: [Counter]) {
   claim are_after(counters, counters, [])
 
