@@ -1,9 +1,10 @@
 // The package's laws, as functions that make the real calls. They're only here to be proved.
 
+import ./core/fingerprint { a_subset_counts_no_more, count_is_size_of }
 import ./situations {
-  Counter, Sighting, add_sightings, fingerprint_of_id, fingerprint_of_text,
-  meeting_nothing_changes_nothing, meetings_add_up, merges_add_up, met_by, same_bytes_are_equal,
-  same_meetings_are_equal,
+  Counter, Sighting, are_after, no_sightings_change_nothing, one_more_sighting, add_sightings,
+  fingerprint_of_id, fingerprint_of_text, meeting_nothing_changes_nothing, meetings_add_up,
+  merges_add_up, met_by, same_bytes_are_equal, same_meetings_are_equal,
 }
 
 pub type Situation = id(u64) | text(List<u8>)
@@ -48,6 +49,69 @@ pub fn swarm_matches_one_counter(
     everything,
   )
   swarm[chosen] == single
+}
+
+// Whatever a counter has seen so far, the order and the repetition of what it meets next make no
+// difference. So meeting a situation again changes nothing.
+pub fn order_and_repeats_change_nothing(
+  start: Counter,
+  ours: [Situation],
+  theirs: [Situation],
+) -> Bool {
+  proved require every each: Situation { ours.has(each) == theirs.has(each) }
+
+  claim result
+
+  (a, b) = (after_meeting(start, ours), after_meeting(start, theirs))
+  proof same_situations_are_equal(a, b, start, ours, theirs)
+  a == b
+}
+
+// For any counters, a batch does the same as an `add_id` for each sighting.
+pub fn batch_matches_single_calls(start: [Counter], sightings: [Sighting]) -> Bool {
+  claim result
+
+  var batched = start.list(), singly = start.list()
+  add_sightings(edit batched, sightings)
+  proof no_sightings_change_nothing(start)
+  for at, sighting in sightings {
+    invariant are_after(singly, start, sightings[..at])
+
+    spec before = singly
+
+    singly[sighting.counter].add_id(sighting.id)
+    proof one_more_sighting(singly, before, start, sightings[..at], sighting)
+    prove sightings[..at + 1] == sightings[..at] + [sighting]
+  }
+
+  prove batched.size == start.size and singly.size == start.size
+  prove every at in 0..start.size { batched[at] == singly[at] } by {
+    same_meetings_are_equal(batched[at], singly[at], start[at], met_by(at, sightings))
+  }
+
+  batched == singly
+}
+
+// No situations can lower a list's estimate, even if they make it grow, or raise it by more than
+// their number while it stays a list.
+pub fn list_estimate_never_falls(start: Counter, met: [Situation]) -> Bool {
+  require start.is_sparse()
+
+  claim result
+
+  later = after_meeting(start, met)
+  proof {
+    unfold later.is_after(start, fingerprints_of(met))
+    if later.is_sparse() {
+      a_subset_counts_no_more(start.entries(), later.entries())
+      count_is_size_of(start.entries(), start.entries())
+      count_is_size_of(later.entries(), later.entries())
+      pigeonhole(later.entries(), each => each, start.entries() + fingerprints_of(met))
+    }
+  }
+
+  (was, now) = (start.estimate(), later.estimate())
+  now >= was and (not later.is_sparse() or now <= was + met.size)
 }
 
 // Any counter arrives as itself.

@@ -164,7 +164,7 @@ pub fn Counter.merge(edit self, other: Counter) {
 // Returns about how many different situations the counter has seen. Up to 3,072 it's usually
 // exact, and from there on its standard error is 0.8% or less.
 pub fn Counter.estimate(self) -> Int {
-  claim if @is_sparse() { result == distinct_count(@entries()) } else { result > 3072 }
+  claim if @is_sparse() { result == distinct_count(@entries()) <= 3072 } else { result > 3072 }
 
   prove @is_sparse() == false or distinct_count(@entries()) == @entries().size by {
     count_is_size_of(@entries(), @entries())
