@@ -5,6 +5,8 @@
 //
 // His correction for registers at the highest rank is left out. It matters from about 2^60 on.
 
+part proofs/estimator
+
 import ./fingerprint { max_rank, register_count }
 import ./packed { Packed, row_count }
 
@@ -25,10 +27,21 @@ pub fn estimate(registers: Packed) -> F64 {
 }
 
 fn tally_of(registers: Packed) -> Tally {
+  claim is_tally_of(result, registers)
+
   var empty = 0, weight = i128(0)
   for row in 0..row_count {
-    for four in registers.load_row(row) {
+    invariant empty == empty_below(registers, row * 64)
+      and weight == weight_below(registers, row * 64)
+
+    for k, four in registers.load_row(row) {
+      invariant empty == empty_below(registers, row * 64 + k * 4)
+        and weight == weight_below(registers, row * 64 + k * 4)
+
       for place in 0..4 {
+        invariant empty == empty_below(registers, row * 64 + k * 4 + place)
+          and weight == weight_below(registers, row * 64 + k * 4 + place)
+
         rank = (four >> (place * 6)) & 63
         empty += Int(rank == 0)
         weight += unit_weight >> rank
@@ -49,11 +62,19 @@ const top_bits = ones * 32
 
 // Does what `tally_of` does, in vectors. Returns none if any rank is too high for that.
 simd fn tally_of_low_ranks(registers: Packed) -> Tally? {
+  claim if result is some(tally) { is_tally_of(tally, registers) }
+
   var reached = u32(0), weight = 0, too_high = u32(0)
   for row in 0..row_count {
+    invariant too_high & top_bits != 0 or is_low_tally(registers, row * 64, reached, weight)
+
     fours = registers.load_row(row)
     for k in 0..16 {
+      invariant too_high & top_bits != 0
+        or is_low_tally(registers, row * 64 + k * 4, reached, weight)
+
       four = fours[k]
+      proof tallies_a_word(registers, row * 64 + k * 4, four, too_high)
       weight += Int(
         low_weight(four) + low_weight(four >> 6) + low_weight(four >> 12) + low_weight(four >> 18)
       )
@@ -83,4 +104,20 @@ fn sigma(x: F64) -> F64 {
   }
 
   sum
+}
+
+spec fn is_tally_of(tally: Tally, registers: Packed) -> Bool {
+  tally.empty == empty_below(registers, register_count)
+    and tally.weight == weight_below(registers, register_count) - tally.empty * unit_weight
+}
+
+spec fn empty_below(registers: Packed, end: Int) -> Int {
+  if end <= 0 or end > register_count { return 0 }
+  empty_below(registers, end - 1) + Int(registers.get(end - 1) == 0)
+}
+
+// This gives an empty register a whole unit, as the loops do until they end.
+spec fn weight_below(registers: Packed, end: Int) -> Int {
+  if end <= 0 or end > register_count { return 0 }
+  weight_below(registers, end - 1) + (unit_weight >> registers.get(end - 1))
 }
