@@ -1,3 +1,5 @@
+import random
+import sim
 import ./fingerprint { Rank }
 
 fn filled(count: Size, rank: Rank) -> Packed {
@@ -46,5 +48,26 @@ test "the tally in vectors is the plain one, and is only given up for a rank ove
         expect tally_of_low_ranks(registers) == if rank <= 29 { tally_of(registers) } else { none }
       }
     }
+  }
+}
+
+// A register that's reached weighs a half at most. So if it takes more than that from the empty
+// ones, the total falls and the estimate rises. Any other raise lowers an exact sum.
+test "however many registers are empty, reaching one takes more weight than it adds" {
+  weight_of_empty = List.filled_by(16_385, empty => 16_384.0 * sigma(F64(empty) / 16_384.0))
+  for empty in 1..=16_384 {
+    expect weight_of_empty[empty] - weight_of_empty[empty - 1] > 0.99
+  }
+}
+
+test "raising a register never lowers the estimate, at any height" (seed: Int) {
+  var rng = random.new(seed)
+  var registers = filled(sim.one_of([2, 3000, 16_380, 16_384]), sim.one_of([1, 10, 29, 30, 50]))
+  var previous = estimate(registers)
+  for _ in 0..20 {
+    registers.raise(16_383 - rng.below(8), u8(1 + rng.below(51)))
+    now = estimate(registers)
+    expect now >= previous
+    previous = now
   }
 }

@@ -59,3 +59,23 @@ test "the estimate never falls, even as the counter grows out of its list" {
     }
   }
 }
+
+test "nor does it fall once the counter has grown, as it fills its registers or merges" {
+  var counter = Counter.new(), previous = 0
+  for id in u64(0)..200_000 {
+    if id % 400 == 399 {
+      var other = Counter.new()
+      other.add_id(id)
+      counter.merge(other)
+    } else {
+      counter.add_id(id)
+    }
+
+    // Each pair of estimates is one situation apart.
+    if id % 200 >= 198 {
+      estimate = counter.estimate()
+      expect estimate >= previous
+      previous = estimate
+    }
+  }
+}
