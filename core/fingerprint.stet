@@ -22,6 +22,7 @@ pub inline fn of_hash(hash: u64) -> u32 {
 
   claim is_fingerprint(result)
   claim register_of(result) == Int(hash >> 50)
+  claim result >> 6 == hash >> 38
   claim if rest == 0 { rank_of(result) == 51 } else { rest >> (50 - rank_of(result)) == 1 }
 
   // The 1 that follows the 50 bits stops the count of zeros at their end.
