@@ -2,9 +2,9 @@
 
 import ./core/fingerprint { a_subset_counts_no_more, count_is_size_of }
 import ./situations {
-  Counter, Sighting, are_after, no_sightings_change_nothing, one_more_sighting, add_sightings,
-  fingerprint_of_id, fingerprint_of_text, meeting_nothing_changes_nothing, meetings_add_up,
-  merges_add_up, met_by, same_bytes_are_equal, same_meetings_are_equal,
+  Counter, Sighting, add_sightings, fingerprint_of_id, fingerprint_of_text,
+  meeting_nothing_changes_nothing, meetings_add_up, merges_add_up, met_by,
+  no_sightings_change_nothing, one_more_sighting, same_bytes_are_equal, same_meetings_are_equal,
 }
 
 pub type Situation = id(u64) | text(List<u8>)
@@ -32,7 +32,6 @@ pub fn swarm_matches_one_counter(
   claim succeeds and result
 
   var swarm = List.filled(size, Counter.new())
-  proof meeting_nothing_changes_nothing(Counter.new())
   for at, step in steps {
     invariant swarm.size == size and have_seen(swarm, steps[..at])
 
@@ -75,16 +74,12 @@ pub fn batch_matches_single_calls(start: [Counter], sightings: [Sighting]) -> Bo
   add_sightings(edit batched, sightings)
   proof no_sightings_change_nothing(start)
   for at, sighting in sightings {
-    invariant are_after(singly, start, sightings[..at])
-
     spec before = singly
 
     singly[sighting.counter].add_id(sighting.id)
     proof one_more_sighting(singly, before, start, sightings[..at], sighting)
-    prove sightings[..at + 1] == sightings[..at] + [sighting]
   }
 
-  prove batched.size == start.size and singly.size == start.size
   prove every at in 0..start.size { batched[at] == singly[at] } by {
     same_meetings_are_equal(batched[at], singly[at], start[at], met_by(at, sightings))
   }
@@ -101,11 +96,8 @@ pub fn list_estimate_never_falls(start: Counter, met: [Situation]) -> Bool {
 
   later = after_meeting(start, met)
   proof {
-    unfold later.is_after(start, fingerprints_of(met))
     if later.is_sparse() {
       a_subset_counts_no_more(start.entries(), later.entries())
-      count_is_size_of(start.entries(), start.entries())
-      count_is_size_of(later.entries(), later.entries())
       pigeonhole(later.entries(), each => each, start.entries() + fingerprints_of(met))
     }
   }
@@ -156,8 +148,8 @@ fn take_step(edit swarm: [Counter], step: Step, earlier: ProofOnly<List<Step>>) 
 
   prove every at in 0..swarm.size { has_seen(swarm[at], reached(at, earlier + [step])) } by {
     spec had = reached(at, earlier)
-    prove (earlier + [step])[..earlier.size] == earlier
-    unfold reached(at, earlier + [step])
+
+    // Each kind of step adds what it brings to what the counter had.
     if step is :meet(by, situation) and by == at {
       situations_add_up(swarm[at], before[at], Counter.new(), had, [situation])
     }
@@ -197,13 +189,10 @@ fn after_meeting(start: Counter, met: [Situation]) -> Counter {
   var counter = copy start
   proof meeting_nothing_changes_nothing(start)
   for at, situation in met {
-    invariant counter.is_after(start, fingerprints_of(met[..at]))
-
     spec before = counter
 
     meet(edit counter, situation)
     proof situations_add_up(counter, before, start, met[..at], [situation])
-    prove met[..at + 1] == met[..at] + [situation]
   }
 
   counter

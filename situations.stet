@@ -99,19 +99,17 @@ pub fn add_sightings(edit counters: [Counter], sightings: [Sighting]) {
   // So few wouldn't repay the work of setting up a block.
   if sightings.size < 16 {
     for at, sighting in sightings {
-      invariant are_after(counters, before, sightings[..at])
-
       spec between = counters.list()
 
       counters[sighting.counter].add_id(sighting.id)
       proof one_more_sighting(counters, between, before, sightings[..at], sighting)
-      prove sightings[..at + 1] == sightings[..at] + [sighting]
     }
 
     return
   }
 
   for start in 0..sightings.size by block_size {
+    // The counters have met just the blocks so far.
     invariant are_after(counters, before, sightings[..start])
 
     spec between = counters.list()
@@ -276,6 +274,8 @@ simd fn add_block(edit counters: [Counter], sightings: [Sighting]) {
 
   // Each position is written at both ends of what's unfilled, and only one end moves past it.
   var order = [u16(0); block_size], sparse_count: Size = 0
+
+  // For the proof that no sighting is lost, `turns` says where in `order` each one went.
   spec var turns: [Int] = []
   for at, sighting in sightings {
     invariant every k in 0..sightings.size { order[k] < sightings.size }
@@ -340,11 +340,6 @@ inline fn Counter.add_fingerprint(edit self, fingerprint: u32) {
 
   claim @has_ranks_after(old self, [fingerprint])
   claim @has_list_after(old self, [fingerprint])
-
-  prove every register: Register {
-    highest_rank([fingerprint], register)
-      == if register == register_of(fingerprint) { Int(rank_of(fingerprint)) } else { 0 }
-  }
 
   match edit @form {
     :packed(registers) => {

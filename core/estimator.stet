@@ -66,8 +66,6 @@ simd fn tally_of_low_ranks(registers: Packed) -> Tally? {
 
   var reached = u32(0), weight = 0, too_high = u32(0)
   for row in 0..row_count {
-    invariant too_high & top_bits != 0 or is_low_tally(registers, row * 64, reached, weight)
-
     fours = registers.load_row(row)
     for k in 0..16 {
       invariant too_high & top_bits != 0

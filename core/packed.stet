@@ -36,10 +36,6 @@ pub fn Packed.from_bytes(bytes: [u8]) -> Packed? {
   if bytes.size != packed_bytes { return none }
   var registers = Packed.new()
   registers.bytes.value[..].copy_from(bytes)
-  prove every written: Packed {
-    if written.is_written_as(bytes) { written == registers }
-  }
-
   if registers.has_real_ranks() and registers.has_outgrown_a_list() { registers } else { none }
 }
 
@@ -289,12 +285,5 @@ pub proof fn same_registers_are_equal(a: Packed, b: Packed) {
     prove a.get(group * 4) == b.get(group * 4) and a.get(group * 4 + 1) == b.get(group * 4 + 1)
     prove a.get(group * 4 + 2) == b.get(group * 4 + 2)
       and a.get(group * 4 + 3) == b.get(group * 4 + 3)
-    same_fields_are_equal(a.load_four(group), b.load_four(group))
   }
-}
-
-proof fn same_fields_are_equal(a: u32, b: u32) {
-  require a < 1 << 24, b < 1 << 24, every place in 0..4 { field(a, place) == field(b, place) }
-
-  claim a == b by bits
 }

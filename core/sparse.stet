@@ -43,10 +43,6 @@ pub simd fn Sparse.from_bytes(bytes: [u8]) -> Sparse? {
 
   if bytes.size % 4 != 0 or bytes.size / 4 > max_sparse_size { return none }
   fingerprints = bytes.load_le32s(each => each)
-  prove every list: Sparse {
-    if list.is_written_as(bytes) { list.entries() == fingerprints }
-  }
-
   if fingerprints.count(each => not is_fingerprint(each)) > 0 { return none }
   for at in 1..fingerprints.size {
     if fingerprints[at - 1] >= fingerprints[at] { return none }
@@ -69,9 +65,7 @@ pub fn Sparse.fingerprints(self) -> List<u32> {
   claim result == @entries()
 
   var sorted = List.filled(@slots.size, gap), count: Size = 0
-  for at, each in @slots {
-    invariant count <= at and sorted[..count] == @slots[..at].filter(slot => slot != gap)
-
+  for each in @slots {
     // Which slots are gaps is a coin toss, so this doesn't branch on it.
     sorted[count] = each
     count += Int(each != gap)
@@ -238,7 +232,6 @@ fn spread(sorted: [u32], size: Size) -> List<u32> {
     spec end = min(next, size - sorted.size + i)
 
     invariant every k in end..size { slots[k] == gap }
-    invariant every value: u32 { value == gap or slots.has(value) == sorted[..i].has(value) }
     invariant is_rising_between_gaps(slots)
     invariant every g in 0..end {
       every j in i..sorted.size { slots[g] != gap or g < home_of(sorted[j], size) }

@@ -24,7 +24,6 @@ pub inline fn hash_of_text(text: [u8]) -> u64 {
   hash +%= u64(size)
   proof starts_with_stripe(text)
   while at + 8 <= size {
-    invariant size - 32 < at <= size and at % 8 == 0
     invariant finished(hash, text[at..]) == xxh.xxh64_spec(text, 0)
 
     proof takes_word(hash, text[at..])

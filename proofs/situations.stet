@@ -39,8 +39,6 @@ internal proof fn same_meetings_are_equal(a: Counter, b: Counter, earlier: Count
 
   claim a == b
 
-  unfold a.is_after(earlier, met)
-  unfold b.is_after(earlier, met)
   if a.form is :sparse(ours) and b.form is :sparse(theirs) {
     same_fingerprints_are_equal(ours, theirs)
   }
@@ -67,8 +65,6 @@ internal proof fn merges_add_up(
 
   claim merged.is_after(Counter.new(), ours + theirs)
 
-  unfold b.is_after(Counter.new(), theirs)
-  prove merged.has_ranks_after(a, theirs)
   prove merged.has_list_after(a, theirs) by {
     a_subset_counts_no_more(Counter.new().entries() + theirs, a.entries() + theirs)
     if b.is_sparse() {
@@ -85,7 +81,6 @@ internal proof fn no_sightings_change_nothing(counters: [Counter]) {
 
   prove every at in 0..counters.size { counters[at].is_after(counters[at], met_by(at, [])) } by {
     meeting_nothing_changes_nothing(counters[at])
-    prove met_by(at, []) == []
   }
 }
 
@@ -167,7 +162,6 @@ proof fn merged_registers_are_reachable(merged: Packed, a: Form, b: Form) {
   prove every register: Register { b.rank_in(register) <= max_rank }
 
   if a is :packed(ours) { raised_registers_are_reachable(merged, ours) }
-  if b is :packed(theirs) { raised_registers_are_reachable(merged, theirs) }
   if a is :sparse(ours) and b is :sparse(theirs) {
     grown_registers_are_reachable(merged, ours.entries() + theirs.entries())
   }
@@ -179,7 +173,6 @@ internal proof fn same_bytes_are_equal(a: Counter, b: Counter, bytes: [u8]) {
   claim a == b
 
   if a.form is :sparse(ours) and b.form is :sparse(theirs) {
-    prove ours.entries() == theirs.entries()
     same_fingerprints_are_equal(ours, theirs)
   }
 }

@@ -24,12 +24,8 @@ proof fn tallies_a_word(registers: Packed, first: Int, four: u32, too_high: u32)
   }
 
   unfold empty_below(registers, first + 4) 4
-  unfold weight_below(registers, first + 4) 4
   if is_low {
     low_word_facts(four, too_high)
-    prove registers.get(first) == four & 63 and registers.get(first + 1) == (four >> 6) & 63
-    prove registers.get(first + 2) == (four >> 12) & 63
-      and registers.get(first + 3) == (four >> 18) & 63
     low_weight_is_scaled(four)
     low_weight_is_scaled(four >> 6)
     low_weight_is_scaled(four >> 12)

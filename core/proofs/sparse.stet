@@ -65,7 +65,6 @@ proof fn same_fingerprints_count_the_same(a: [u32], b: [u32]) {
 
   spec ours = a.filter(each => each != gap)
   spec theirs = b.filter(each => each != gap)
-  prove is_rising(ours) and is_rising(theirs)
   pigeonhole(ours, each => each, theirs)
   pigeonhole(theirs, each => each, ours)
 }
@@ -86,6 +85,8 @@ proof fn layouts_agree_up_to(a: [u32], b: [u32], end: Int) {
 
   if end > 0 {
     layouts_agree_up_to(a, b, end - 1)
+
+    // Neither has the higher value where they could first differ.
     first_difference_is_not_higher(a, b, end - 1)
     first_difference_is_not_higher(b, a, end - 1)
   }
@@ -99,12 +100,10 @@ proof fn first_difference_is_not_higher(a: [u32], b: [u32], at: Int) {
   claim a[at] <= b[at]
 
   if b[at] < a[at] {
-    prove a.has(b[at])
+    // The lower value comes later in `a`.
     prove a[at] == gap and at < home_of(b[at], a.size)
-    prove every i in at..b.size { b[i] != gap }
-    prove filled_count(b[at..]) == b.size - at
-    prove filled_count(a[at..]) < a.size - at
-    prove filled_count(a) == filled_count(a[..at]) + filled_count(a[at..])
-    prove filled_count(b) == filled_count(b[..at]) + filled_count(b[at..])
+
+    // From here on, only `a` has a gap.
+    prove filled_count(a[at..]) < filled_count(b[at..])
   }
 }

@@ -29,9 +29,6 @@ proof fn starts_with_stripe(text: [u8]) {
     xxh.xxh64_spec(text, 0) == finished(hash_of_stripe(text) +% u64(text.size), text[32..])
   } by {
     stripe_acts_as_seed(text)
-    prove seed_for(hash_of_stripe(text) +% u64(text.size), text[32..])
-      == hash_of_stripe(text) +% 32 -% prime5
-    unfold finished(hash_of_stripe(text) +% u64(text.size), text[32..])
   }
 }
 
@@ -54,35 +51,24 @@ proof fn takes_word(hash: u64, rest: [u8]) {
   require 8 <= rest.size < 32
 
   claim finished(hash, rest) == finished(with_word(hash, rest.load_le64(0)), rest[8..])
-
-  unfold finished(hash, rest) 4
-  unfold finished(with_word(hash, rest.load_le64(0)), rest[8..])
 }
 
 proof fn takes_four(hash: u64, rest: [u8]) {
   require 4 <= rest.size < 8
 
   claim finished(hash, rest) == finished(with_four(hash, rest.load_le32(0)), rest[4..])
-
-  unfold finished(hash, rest) 4
-  unfold finished(with_four(hash, rest.load_le32(0)), rest[4..])
 }
 
 proof fn takes_byte(hash: u64, rest: [u8]) {
   require 1 <= rest.size < 4
 
   claim finished(hash, rest) == finished(with_byte(hash, rest[0]), rest[1..])
-
-  unfold finished(hash, rest) 4
-  unfold finished(with_byte(hash, rest[0]), rest[1..])
 }
 
 proof fn ends_with_avalanche(hash: u64, rest: [u8]) {
   require rest.size == 0
 
   claim finished(hash, rest) == avalanche(hash)
-
-  unfold finished(hash, rest)
 }
 
 spec fn holds_bytes(word: u64, bytes: [u8]) -> Bool {
@@ -93,7 +79,7 @@ proof fn last_word_holds_tail(text: [u8], at: Int, tail: u64) {
   require 8 <= text.size < 64, at == text.size / 8 * 8
   require tail == text.load_le64(text.size - 8) >> ((-text.size & 7) * 8)
 
-  claim holds_bytes(tail, text[at..]) by { cases text.size % 8 }
+  claim holds_bytes(tail, text[at..])
 }
 
 proof fn takes_tail(hash: u64, rest: [u8], tail: u64) {
@@ -104,9 +90,9 @@ proof fn takes_tail(hash: u64, rest: [u8], tail: u64) {
   if rest.size >= 4 {
     prove tail & 0xffff_ffff == rest.load_le32(0)
     takes_four(hash, rest)
-    prove holds_bytes(tail >> 32, rest[4..])
     takes_bytes(with_four(hash, tail & 0xffff_ffff), rest[4..], tail >> 32)
   } else {
+    // There are only single bytes to take.
     takes_bytes(hash, rest, tail)
   }
 }
