@@ -30,7 +30,7 @@ fn main() {
 | `situations.add_sightings(edit counters, sightings)` | Does an `add_id` for each `Sighting { counter, id }`, where `counter` is a position in the list. It's over twice as fast when sightings hop among thousands of counters. |
 | `merge(other)` | Takes in all that another counter has seen. Merging the same one twice does no harm. |
 | `estimate()` | Returns about how many different situations it has seen. |
-| `to_bytes()`, `Counter.from_bytes(bytes)` | Write and read a counter, in at most 12,293 bytes. Reading fails if the bytes are damaged. |
+| `to_bytes()`, `Counter.from_bytes(bytes)` | Write and read a counter, in at most 12,293 bytes. Reading fails if the bytes are damaged, or hold a counter that no sightings could make. |
 | `is_sparse()`, `heap_bytes()`, `registers()` | Show its form, its memory and its registers. |
 
 The hashes are XXH64 and SplitMix64, with no secret, so someone who picks situations for their hashes can make the estimate as wrong as they like.
@@ -62,20 +62,30 @@ The third mostly waits for memory, one sighting at a time, so use batches if you
 bench/main.stet also times levels that all have over a million situations, which take 8 s by `add_id` and 3 s by `add_sightings`.
 
 ## What's proved
-- A swarm's merged counters have exactly the registers of one counter that was given the same ids, in any order and with any repetition (proved.stet).
-- For any two counters, in either form, a merge leaves each register at the higher of the two.
+The laws that span several calls are in proved.stet. A situation's *fingerprint* is the top 26 bits of its hash, and its rank.
+
+- A swarm's counters may take ids, texts and batches, and be merged directly or as bytes, in any order and to any depth. Each is then equal to one counter that was given all that reached it, in any order and with any repetition. That's by `==`, so it covers the form, the registers and the estimate.
+- For any counter, meeting a situation again changes nothing, and the order of situations makes no difference.
+- `add_sightings` does the same as an `add_id` for each sighting.
 - `add` and `add_id` raise the situation's register to its rank, if that's higher, and change no other. That includes the call that makes a counter grow, so growing loses no register's value.
-- A register and a rank are taken from a hash as HyperLogLog defines them.
+- For any two counters, in either form, a merge leaves each register at the higher of the two.
+- A counter is a list for just as long as it has seen at most 3,072 different fingerprints, by adding or by merging, and its estimate is then exactly their number. After that it's at least 3,073, so neither adding to a list nor growing out of it lowers the estimate.
 - Writing a packed register leaves every other as it was.
-- The list stays sorted, with no repeats, and never holds more than 3,072 entries. Adding to it or merging into it loses no entry and makes none up.
-- Nothing in the package can overflow or index out of range, whatever bytes it's given. `add_sightings` checks its positions at run time, and panics before it changes anything if one isn't in the list.
+- `add` gives every text the hash that the library's XXH64 does. A register and a rank are taken from a hash as HyperLogLog defines them.
+- Every counter's bytes read back as the same counter, and are at most 12,293 long. Bytes are accepted only if they're just what the counter that's returned would write. They fail as `unknown_format` just if they have a good checksum and an unknown tag.
+- No counter, even from bytes, has an entry that no hash gives, a register over 51, or registers that are all empty.
+- Both of the estimator's tallies, the one in vectors and the plain one, count every register at its weight. The formula that turns a tally into an estimate isn't proved.
+- `heap_bytes` is never over 12,288. For a list it's at most eight bytes an entry, or 16 bytes for one entry.
+- Nothing in the package can overflow or index out of range, whatever bytes it's given.
+
+`add_sightings` checks its positions at run time, and panics before it changes anything if one isn't in the list.
 
 ## What's only tested
-- The estimate: its accuracy, and that it never falls as situations are added.
-- That a counter grows at just the right size, and that counters which saw the same situations are equal by `==`, in form as well as registers.
-- That `add_sightings` does the same as `add_id`.
-- That bytes read back as the same counter, and that damaged ones are refused. That rests on a 32-bit checksum.
-- The hashes, against published values. `add` has its own XXH64 for short texts, which is compared with the library's at every length.
+- The estimate of a counter that has grown: its accuracy, and that it never falls. Also that different situations seldom share a fingerprint.
+- That bytes which were changed on the way are refused. That rests on a 32-bit checksum, so about one random change in four billion gets past it.
+- That nearly empty registers are refused whenever they couldn't have outgrown a list. It's proved that none which could are refused.
+- That `add_id` hashes by SplitMix64. Its claims name the same function that it calls, and a test compares that with a published value.
+- That equal counters are the same key in a Map or a Set.
 - Memory. `heap_bytes` works it out from the list's length, and leaves out the counter's own 32 bytes and the allocator's overhead. Measured by hand, a counter takes 48 bytes in all with three situations, and 12.5 KB when it's full.
 
 The tests also compare counters with a textbook HyperLogLog, and with a plain counter that gives every answer and byte (tests/plain.tests). test/full_size.sh runs bench/main.stet, which checks its estimates against exact counts, and test/night.sh checks that the night's reports haven't changed.
