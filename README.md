@@ -75,7 +75,7 @@ The laws that span several calls are in proved.stet. A situation's *fingerprint*
 - Every counter's bytes read back as the same counter, and are at most 12,293 long. Bytes are accepted only if they're just what the counter that's returned would write. They fail as `unknown_format` just if they have a good checksum and an unknown tag.
 - No counter, even from bytes, has an entry that no hash gives, a register over 51, or registers that are all empty.
 - Both of the estimator's tallies, the one in vectors and the plain one, count every register at its weight. The formula that turns a tally into an estimate isn't proved.
-- `heap_bytes` is never over 12,288. For a list it's at most eight bytes an entry, or 16 bytes for one entry.
+- `heap_bytes` is never over 12,288, and is exactly that once a counter has grown. For a list it's four to eight bytes an entry, or 16 bytes for one entry.
 - Nothing in the package can overflow or index out of range, whatever bytes it's given.
 
 `add_sightings` checks its positions at run time, and panics before it changes anything if one isn't in the list.

@@ -188,6 +188,9 @@ pub fn Counter.heap_bytes(self) -> Int {
     result <= 8 * @entries().size or (@entries().size == 1 and result == 16)
   }
 
+  // It can't meet those limits by reporting less than its entries or its registers need.
+  claim result >= if @is_sparse() { 4 * @entries().size } else { 12_288 }
+
   match @form {
     :sparse(list) => list.heap_bytes()
     :packed(_) => packed_bytes
