@@ -1,4 +1,6 @@
 import random
+import sim
+import tasks
 
 // The textbook HyperLogLog, with a byte for each register. It shares no code with the package.
 fn plain_registers(hashes: [u64]) -> List<u8> {
@@ -171,6 +173,25 @@ test "a batch of sightings does the same as adding each one" (seed: Int) {
     for sighting in sightings { singly[sighting.counter].add_id(sighting.id) }
     expect batched == singly
   }
+}
+
+test "a batch panics just if it names a counter that isn't in the list" {
+  last = Sighting { counter: each(1, 2), id: 7 }
+  sightings = List.filled(each(0, 2000), Sighting { counter: 0, id: 7 }) + [last]
+  sim.allow_panics(1)
+  if last.counter < 2 {
+    expect add_to_two_counters(sightings)[1].estimate() == 1
+  } else {
+    expect add_to_two_counters(sightings) fails tasks.StopReport { reason: :panic, .. }
+  }
+}
+
+fn add_to_two_counters(sightings: [Sighting]) -> List<Counter> {
+  tasks.isolated(() => {
+    var counters = List.filled(2, Counter.new())
+    add_sightings(edit counters, sightings)
+    counters
+  })
 }
 
 // Returns a hash for each fingerprint that the register can have seen, if it's no higher than this.
