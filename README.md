@@ -85,6 +85,7 @@ The laws that span several calls are in proved.stet. A situation's *fingerprint*
 - That bytes which were changed on the way are refused. That rests on a 32-bit checksum, so about one random change in four billion gets past it.
 - That nearly empty registers are refused whenever they couldn't have outgrown a list. It's proved that none which could are refused.
 - That `add_id` hashes by SplitMix64. Its claims name the same function that it calls, and a test compares that with a published value.
+- Where each register's six bits go in a grown counter's bytes, which other builds rely on. The claims read a register by the same function that the code does.
 - That equal counters are the same key in a Map or a Set.
 - Memory. `heap_bytes` works it out from the list's length, and leaves out the counter's own 32 bytes and the allocator's overhead. Measured by hand, a counter takes 48 bytes in all with three situations, and 12.5 KB when it's full.
 
