@@ -17,18 +17,34 @@ build_without_warnings() {
   stet build
 }
 
+sed -n '/^```stet$/,/^```$/p' "$package/README.md" | grep -v '^```' > example.txt
+build_without_warnings < example.txt
+test "$(tmp/main)" = "3 situations"
+
+# This makes every public call, on input that the compiler knows nothing about.
 build_without_warnings <<'END'
 import testing/situations { Counter, Sighting }
 
-// Each argument is a sighting, for the counter at the position that its length gives.
+// Each argument is a situation, for the counter at the position that its length gives.
 fn main() {
-  var counters = List.filled(3, Counter.new())
+  var counters = List.filled(3, Counter.new()), swarm = Counter.new()
   batch = Env.args().map(word => Sighting { counter: word.size, id: 7 })
   situations.add_sightings(edit counters, batch)
-  Console.print("{counters.map(counter => counter.estimate())}")
+  for counter in counters { swarm.merge(Counter.from_bytes(counter.to_bytes())) }
+  for word in Env.args() {
+    swarm.add(word)
+    swarm.add_id(u64(word.size))
+  }
+
+  Console.print("{counters.map(counter => counter.estimate())} {swarm.estimate()}")
+  Console.print("{swarm.is_sparse()} {swarm.heap_bytes()} {swarm.registers().count(r => r > 0)}")
 }
 END
-test "$(tmp/main a bb a)" = "[0, 1, 1]"
+tmp/main a bb a > printed.txt
+diff - printed.txt <<END
+[0, 1, 1] 5
+true 32 5
+END
 
 # A position that isn't in the list stops the program.
 status=0
