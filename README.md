@@ -33,6 +33,8 @@ fn main() {
 | `to_bytes()`, `Counter.from_bytes(bytes)` | Write and read a counter, in at most 12,293 bytes. Reading fails if the bytes are damaged, or hold a counter that no sightings could make. |
 | `is_sparse()`, `heap_bytes()`, `registers()` | Show its form, its memory and its registers. |
 
+`add_sightings` checks its positions at run time, and panics before it changes anything if one isn't in the list. The compiler may warn that this check is slow, but it's just one pass, so write `// allow(slow-guard): one pass over the batch.` above your call.
+
 The hashes are XXH64 and SplitMix64, with no secret, so someone who picks situations for their hashes can make the estimate as wrong as they like.
 
 ## The demo
@@ -78,7 +80,7 @@ The laws that span several calls are in proved.stet. A situation's *fingerprint*
 - `heap_bytes` is never over 12,288, and is exactly that once a counter has grown. For a list it's four to eight bytes an entry, or 16 bytes for one entry.
 - Nothing in the package can overflow or index out of range, whatever bytes it's given.
 
-`add_sightings` checks its positions at run time, and panics before it changes anything if one isn't in the list.
+A batch's positions aren't proved to be in its list. They're checked on every call.
 
 ## What's only tested
 - The estimate of a counter that has grown: its accuracy, and that it never falls. Also that different situations seldom share a fingerprint.
@@ -89,4 +91,4 @@ The laws that span several calls are in proved.stet. A situation's *fingerprint*
 - That equal counters are the same key in a Map or a Set.
 - Memory. `heap_bytes` works it out from the list's length, and leaves out the counter's own 32 bytes and the allocator's overhead. Measured by hand, a counter takes 48 bytes in all with three situations, and 12.5 KB when it's full.
 
-The tests also compare counters with a textbook HyperLogLog, and with a plain counter that gives every answer and byte (tests/plain.tests). test/full_size.sh runs bench/main.stet, which checks its estimates against exact counts, and test/night.sh checks that the night's reports haven't changed.
+The tests also compare counters with a textbook HyperLogLog, and with a plain counter that gives every answer and byte (tests/plain.tests). test/full_size.sh runs bench/main.stet, which checks its estimates against exact counts, test/night.sh checks that the night's reports haven't changed, and test/installed.sh adds the package to a new project and runs the example above.

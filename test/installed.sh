@@ -21,7 +21,8 @@ sed -n '/^```stet$/,/^```$/p' "$package/README.md" | grep -v '^```' > example.tx
 build_without_warnings < example.txt
 test "$(tmp/main)" = "3 situations"
 
-# This makes every public call, on input that the compiler knows nothing about.
+# This makes every public call, on input that the compiler knows nothing about. Its one allow
+# note is the one that the README gives.
 build_without_warnings <<'END'
 import testing/situations { Counter, Sighting }
 
@@ -29,6 +30,7 @@ import testing/situations { Counter, Sighting }
 fn main() {
   var counters = List.filled(3, Counter.new()), swarm = Counter.new()
   batch = Env.args().map(word => Sighting { counter: word.size, id: 7 })
+  // allow(slow-guard): one pass over the batch.
   situations.add_sightings(edit counters, batch)
   for counter in counters { swarm.merge(Counter.from_bytes(counter.to_bytes())) }
   for word in Env.args() {
