@@ -89,6 +89,6 @@ A batch's positions aren't proved to be in its list. They're checked on every ca
 - That `add_id` hashes by SplitMix64. Its claims name the same function that it calls, and a test compares that with a published value.
 - Where each register's six bits go in a grown counter's bytes, which other builds rely on. The claims read a register by the same function that the code does.
 - That equal counters are the same key in a Map or a Set.
-- Memory. `heap_bytes` works it out from the list's length, and leaves out the counter's own 32 bytes and the allocator's overhead. Measured by hand, a counter takes 48 bytes in all with three situations, and 12.5 KB when it's full.
+- Memory. `heap_bytes` works it out from the list's length, and leaves out the counter's own 32 bytes and the allocator's overhead. Tests check that adding, merging and reading allocate no more than a few times that. Measured by hand, a counter takes 48 bytes in all with three situations, and 12.5 KB when it's full.
 
 The tests also compare counters with a textbook HyperLogLog, and with a plain counter that gives every answer and byte (tests/plain.tests). test/full_size.sh runs bench/main.stet, which checks its estimates against exact counts, test/night.sh checks that the night's reports haven't changed, and test/installed.sh adds the package to a new project and runs the example above.

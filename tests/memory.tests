@@ -1,0 +1,30 @@
+// `heap_bytes` is worked out from a list's length, so its claims can't see spare capacity. These
+// count what's really allocated. That includes what a call frees before it returns.
+
+import sim
+import situations { Counter }
+
+test "adding allocates only to make room, and in proportion to what the counter reports" {
+  var counter = Counter.new()
+  for id in u64(0)..4000 {
+    (had, was_sparse) = (counter.heap_bytes(), counter.is_sparse())
+    allocated = sim.bytes_allocated(() => counter.add_id(id))
+    has = counter.heap_bytes()
+    if was_sparse and not counter.is_sparse() {
+      expect has <= allocated <= 4 * has
+    } else if has > had {
+      expect has <= allocated <= 2 * has
+    } else {
+      expect allocated == 0
+    }
+  }
+}
+
+test "reading and merging allocate in proportion to what the counter reports" {
+  var sent = Counter.new(), arrived = Counter.new(), merged = Counter.new()
+  for id in 0..each(0, 1, 4, 5, 13, 100, 1536, 1537, 3072, 4000) { sent.add_id(u64(id)) }
+  (bytes, has) = (sent.to_bytes(), sent.heap_bytes())
+  expect has <= sim.bytes_allocated(() => { arrived = Counter.from_bytes(bytes) }) <= 2 * has
+  expect has <= sim.bytes_allocated(() => merged.merge(sent)) <= 5 * has
+  expect arrived == sent and merged == sent
+}
