@@ -3,6 +3,7 @@
 ## Open questions
 - SPEC.md doesn't say whether a swarm's bots share one process. We assume that they may not, so a counter can be written as bytes and read back.
 - May a counter stop being usable as the key of a Map or a Set? We assume not, since callers can do that today. If it may, a counter could put off each sighting until its memory has arrived, which would likely make one-call sightings for random counters two or three times as fast.
+- Can every bot be trusted? We assume so. One crafted counter with every register at 51 is accepted, and once it's merged, the swarm's estimate is the largest Int for good. Refusing just that wouldn't help, since lower registers can fake any count. If bots can't be trusted, their bytes need signing and the hashes need a secret, which would change the format.
 
 ## Rules that must always hold
 1. Merging counters gives exactly the registers that one counter would hold had it seen everything, whatever the order or repetition.

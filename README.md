@@ -35,7 +35,7 @@ fn main() {
 
 `add_sightings` checks its positions at run time, and panics before it changes anything if one isn't in the list. The compiler may warn that this check is slow, but it's just one pass, so write `// allow(slow-guard): one pass over the batch.` above your call.
 
-The hashes are XXH64 and SplitMix64, with no secret, so someone who picks situations for their hashes can make the estimate as wrong as they like.
+The hashes are XXH64 and SplitMix64, with no secret, so someone who picks situations for their hashes can make the estimate as wrong as they like. So can anyone who sends you bytes, since the checksum only catches accidents. A merge can't be undone, so merge only from bots that you trust.
 
 ## The demo
 Sixteen bots wander a dungeon of levers and doors. Build it with `stet build demo/main.stet -o tmp/demo`, and run `tmp/demo`:
@@ -61,7 +61,7 @@ The Vault has eight levers, but the bots found only 48 situations there, because
 
 The third mostly waits for memory, one sighting at a time, so use batches if you can. A progress report takes about 30 ms to write, read back, estimate and merge every counter, and estimate its level after each. The counters take 34 MB. The whole program peaks at 44 MB, since the allocator keeps some of what they outgrew.
 
-bench/main.stet also times levels that all have over a million situations, which take 8 s by `add_id` and 3 s by `add_sightings`.
+bench/main.stet also times levels that all have over a million situations, which take 8 s by `add_id` and 3 s by `add_sightings`. The slowest levels are those that just fit in a list, which then has no gaps left. If every level has 3,072 situations, sightings take two to three times as long as they do in those huge levels.
 
 ## What's proved
 The laws that span several calls are in proved.stet. A situation's *fingerprint* is the top 26 bits of its hash, and its rank.
