@@ -28,6 +28,10 @@ import ./core/packed {
 }
 import ./core/sparse { Sparse, max_sparse_size, same_fingerprints_are_equal }
 import ./core/text_hash { hash_of_text }
+import ./survey
+
+// A counter for each named level of a game.
+pub type Survey = survey.Survey
 
 type Form = sparse(Sparse) | packed(Packed)
 
@@ -180,6 +184,9 @@ pub fn Counter.estimate(self) -> Int {
 
 // Whether the counter is still a list.
 pub fn Counter.is_sparse(self) -> Bool { @form is :sparse(_) }
+
+// Whether the counter has seen nothing.
+internal fn Counter.is_empty(self) -> Bool { @form is :sparse(list) and list.count == 0 }
 
 // Returns the most memory that the counter has allocated, which is never more than 12,288 bytes.
 pub fn Counter.heap_bytes(self) -> Int {

@@ -2,7 +2,7 @@
 // count what's really allocated. That includes what a call frees before it returns.
 
 import sim
-import situations { Counter }
+import situations { Counter, Survey }
 
 test "adding allocates only to make room, and in proportion to what the counter reports" {
   var counter = Counter.new()
@@ -27,4 +27,19 @@ test "reading and merging allocate in proportion to what the counter reports" {
   expect has <= sim.bytes_allocated(() => { arrived = Counter.from_bytes(bytes) }) <= 2 * has
   expect has <= sim.bytes_allocated(() => merged.merge(sent)) <= 5 * has
   expect arrived == sent and merged == sent
+}
+
+test "a survey's barely used levels are tiny, and a repeated sighting allocates nothing" {
+  names = List.filled_by(1000, level => "the long gallery on floor number {level}")
+  var survey = Survey.new()
+  for most_per_level in [400, 0] {
+    allocated = sim.bytes_allocated(() => {
+      for name in names {
+        survey.add_id(name, 7)
+        survey.add(name, "lamp lit")
+      }
+    })
+
+    expect allocated <= most_per_level * names.size
+  }
 }
