@@ -33,6 +33,9 @@ import ./survey
 // A counter for each named level of a game.
 pub type Survey = survey.Survey
 
+// Why some bytes weren't accepted as a survey.
+pub type UnreadableSurvey = survey.UnreadableSurvey
+
 type Form = sparse(Sparse) | packed(Packed)
 
 // Two counters that have seen the same situations are equal, however they came to see them. A
@@ -55,7 +58,8 @@ Unreadable is Shown {
   }
 }
 
-// Counters with different hashes mustn't be merged, so a change of hash needs new tags.
+// Counters with different hashes mustn't be merged, so a change of hash needs new tags. Surveys
+// have taken 3.
 const sparse_tag: u8 = 1
 const packed_tag: u8 = 2
 

@@ -1,5 +1,6 @@
 // A counter for each named level of a game.
 
+import xxh
 import ./situations { Counter }
 
 // A name is any text, even empty, and is compared byte for byte. Two surveys that have seen the
@@ -7,6 +8,21 @@ import ./situations { Counter }
 pub type Survey { counters: Map<Text, Counter> }
 
 pub Survey is Equal
+
+// Why some bytes weren't accepted as a survey.
+pub type UnreadableSurvey = damaged | unknown_format
+
+UnreadableSurvey is Shown {
+  fn text(self) -> Text {
+    match self {
+      :damaged => "the bytes aren't a survey, or were cut short or changed on the way"
+      :unknown_format => "the bytes aren't a survey in any format that this version can read"
+    }
+  }
+}
+
+// No counter has this tag, so neither can be read as the other.
+const survey_tag: u8 = 3
 
 const empty_counter = Counter.new()
 
@@ -38,3 +54,66 @@ pub fn Survey.counter(self, level: Str) -> read Counter { @counters.get(level) e
 
 // Returns the names of the levels that have seen something, in byte order.
 pub fn Survey.levels(self) -> List<Text> { @counters.keys().sorted() }
+
+// Writes the survey, to be saved or sent to another bot: a tag, the number of levels in eight
+// bytes, each level in name order, and then the XXH32 of all that, in little-endian order. That's
+// 13 bytes, and 16 for each level, beyond the names and the counters' own bytes.
+pub fn Survey.to_bytes(self) -> List<u8> {
+  var bytes: List<u8> = [survey_tag]
+  levels = @levels()
+  bytes.put_le64(u64(levels.size))
+  for level in levels {
+    put_field(edit bytes, level)
+    put_field(edit bytes, @counter(level).to_bytes())
+  }
+
+  bytes.put_le32(xxh.xxh32(bytes))
+  bytes
+}
+
+// Reads what `to_bytes` wrote, and refuses any bytes that no survey would write.
+pub fn Survey.from_bytes(bytes: [u8]) -> Survey fails UnreadableSurvey {
+  end = bytes.size - 4
+  if end < 1 or bytes.load_le32(end) != xxh.xxh32(bytes[..end]) { fail :damaged }
+  if bytes[0] != survey_tag { fail :unknown_format }
+  if end < 9 { fail :damaged }
+
+  var counters = Map<Text, Counter>(), rest = bytes[9..end], previous: Str = ""
+  while not rest.is_empty() {
+    (name, after_name) = cut_field(rest)
+    (written, after_counter) = cut_field(after_name)
+    level = name.utf8() else fail :damaged
+    counter = read_counter(written)
+    is_in_order = counters.is_empty() or previous < level
+    if counter.is_empty() or not is_in_order { fail :damaged }
+    counters[level] = counter
+    previous = level
+    rest = after_counter
+  }
+
+  if bytes.load_le64(1) != u64(counters.size) { fail :damaged }
+  Survey { counters }
+}
+
+// A name or a counter is written as its size in eight bytes, and then itself.
+fn put_field(edit out: List<u8>, field: [u8]) {
+  out.put_le64(u64(field.size))
+  out.extend(field)
+}
+
+// Returns the field that the bytes start with, and what follows it.
+fn cut_field(bytes: [u8]) -> ([u8], [u8]) fails UnreadableSurvey {
+  size = bytes.le64(0) else fail :damaged
+  if size > u64(bytes.size - 8) { fail :damaged }
+  end = 8 + Int(size)
+  (bytes[8..end], bytes[end..])
+}
+
+fn read_counter(bytes: [u8]) -> Counter fails UnreadableSurvey {
+  Counter.from_bytes(bytes) catch e {
+    match e {
+      :damaged => fail UnreadableSurvey.damaged
+      :unknown_format => fail UnreadableSurvey.unknown_format
+    }
+  }
+}

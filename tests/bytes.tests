@@ -1,15 +1,10 @@
 import situations { Counter }
-import xxh
+import ./helpers { with_checksum }
 
 fn counter_of_size(count: Size) -> Counter {
   var counter = Counter.new()
   for id in 0..count { counter.add_id(u64(id)) }
   counter
-}
-
-fn with_checksum(take bytes: List<u8>) -> List<u8> {
-  bytes.put_le32(xxh.xxh32(bytes))
-  bytes
 }
 
 test "the format, worked by hand" {

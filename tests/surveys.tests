@@ -19,7 +19,7 @@ test "two bots' surveys merge level by level, in either order or twice" {
 
   swarm = merged(scout, brawler)
   for other in [merged(brawler, scout), merged(swarm, brawler), merged(swarm, swarm)] {
-    expect other == swarm
+    expect other == swarm and other.to_bytes() == swarm.to_bytes()
   }
 
   expect swarm != scout and swarm != brawler
@@ -87,7 +87,8 @@ test "surveys that count and merge in any order agree with a set of sightings" (
       counters[level].add_id(u64(id))
     }
 
-    expect survey == single
+    expect survey == single and survey.to_bytes() == single.to_bytes()
+    expect Survey.from_bytes(survey.to_bytes()) == survey
     for level, name in names { expect survey.counter(name) == counters[level] }
     expect survey.levels() == names.filter(name => survey.counter(name).estimate() > 0)
   }
