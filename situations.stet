@@ -12,7 +12,7 @@ pub module
 // Every index, shift and sum here and in core/ has to be proved safe.
 must not panic
 
-part proofs/situations
+part figures, proofs/situations
 
 import splitmix
 import xxh

@@ -1,5 +1,5 @@
 import situations { Counter }
-import ./helpers { with_checksum }
+import ./helpers { registers_of, with_checksum }
 
 fn counter_of_size(count: Size) -> Counter {
   var counter = Counter.new()
@@ -73,17 +73,6 @@ test "an entry that no hash gives is refused, wherever it is in the list" {
       expect Counter.from_bytes(list_of(entries)) fails :damaged
     }
   }
-}
-
-// Returns the bytes of a grown counter that has these ranks, with all other registers at `rest`.
-fn registers_of(ranks: [(Int, Int)], rest: Int = 0) -> List<u8> {
-  var all = List.filled(16_384, u32(rest)), bytes: List<u8> = [2]
-  for (register, rank) in ranks { all[register] = u32(rank) }
-  for four in all.chunks(4) {
-    bytes.extend((four[0] | (four[1] << 6) | (four[2] << 12) | (four[3] << 18)).le_bytes()[..3])
-  }
-
-  with_checksum(bytes)
 }
 
 test "registers that are all empty, or all at 63, are refused" {
