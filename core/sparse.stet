@@ -129,6 +129,11 @@ pub simd fn Sparse.merge(edit self, other: Sparse) -> Bool {
   @replace_with(sorted)
 }
 
+// Returns how many of this list's fingerprints the other lacks.
+pub fn Sparse.count_not_in(self, other: Sparse) -> Size {
+  @fingerprints().count(each => other.slots.get(position_of(each, other.slots)) != each)
+}
+
 // Returns how many bytes have been allocated for the list.
 pub fn Sparse.heap_bytes(self) -> Int { 4 * @slots.size }
 

@@ -1,4 +1,5 @@
-import situations { Counter, Figure }
+import random
+import situations { Comparison, Counter, Figure }
 import ./helpers { counter_of_ids, holds, registers_of, width }
 
 const all_zeros = Figure { low: 0, estimate: 0, high: 0 }
@@ -20,4 +21,109 @@ test "what a counter has reached is a narrow range around its estimate" {
 test "a range stops at the largest Int" {
   reached = Counter.from_bytes(registers_of([], 51)).reached()
   expect reached.low < reached.estimate and reached.high == Int.max_value()
+}
+
+fn is_nothing_certain(figure: Figure) -> Bool { figure.low == 0 and figure.estimate == 0 }
+
+test "two lists are compared exactly, even if together they'd outgrow a list" {
+  found = counter_of_ids(1000, 3499).compare(counter_of_ids(0, 1999))
+  for (figure, truth) in [
+    (found.run, 2500),
+    (found.baseline, 2000),
+    (found.new, 1500),
+    (found.missed, 1000),
+  ] {
+    expect figure.estimate == truth and holds(figure, truth) and width(figure) <= 3
+  }
+}
+
+test "a thousand new situations stand out against a hundred thousand" {
+  found = counter_of_ids(0, 100_999).compare(counter_of_ids(0, 99_999))
+  expect found.run.estimate == 102_426 and found.baseline.estimate == 101_356
+  expect holds(found.new, 1000) and width(found.new) < 500
+  expect is_nothing_certain(found.missed) and found.missed.high > 0
+}
+
+test "the same million situations show nothing new, but may hide some" {
+  million = counter_of_ids(0, 999_999)
+  found = million.compare(million)
+  expect found.new == found.missed and is_nothing_certain(found.new) and 1 <= found.new.high <= 1000
+}
+
+test "the one situation that makes a run outgrow its baseline is new" {
+  found = counter_of_ids(0, 3072).compare(counter_of_ids(0, 3071))
+  expect found.run.low == 3073 and found.run.estimate == 3079
+  expect found.new.low == 1 and is_nothing_certain(found.missed)
+}
+
+test "that situation is new even if it raises no register" {
+  baseline = counter_of_ids(0, 3071)
+  var hidden_count = 0
+  for id in u64(3072)..3122 {
+    var run = copy baseline
+    run.add_id(id)
+    hidden_count += Int(run.registers() == baseline.registers())
+    expect run.compare(baseline).new.low == 1
+  }
+
+  expect hidden_count > 0
+}
+
+// Checks each rule that holds for any two counters.
+fn expect_sound_comparison(run: Counter, baseline: Counter) {
+  found = run.compare(baseline)
+  expect found.run == run.reached() and found.baseline == baseline.reached()
+  expect baseline.compare(run)
+    == Comparison { run: found.baseline, baseline: found.run, new: found.missed, missed: found.new }
+  for figure in [found.run, found.baseline, found.new, found.missed] {
+    expect 0 <= figure.low <= figure.estimate <= figure.high
+  }
+
+  var both = copy baseline
+  both.merge(run)
+  expect if both == baseline { is_nothing_certain(found.new) } else { found.new.low >= 1 }
+  expect found.new.estimate <= run.estimate() and found.new.high <= found.run.high
+  if baseline == Counter.new() { expect found.new == found.run }
+  expect if run == Counter.new() { found.new == all_zeros } else { found.new.high > 0 }
+  if run.is_sparse() and baseline.is_sparse() { expect width(found.new) <= 3 }
+}
+
+test "the fullest and the emptiest counters that are accepted can be compared with any other" {
+  crafted = [
+    registers_of([], 51),
+    registers_of([(0, 0)], 51),
+    registers_of([], 50),
+    registers_of([], 1),
+    registers_of([(0, 3)]),
+    registers_of([(16_383, 51)]),
+  ]
+
+  counters = crafted.map(bytes => Counter.from_bytes(bytes))
+    + [-1, 9, 3071, 99_999].map(last => counter_of_ids(0, last))
+  for run in counters {
+    for baseline in counters { expect_sound_comparison(run, baseline) }
+  }
+}
+
+// Returns a counter of a span of ids, or of registers of any height, or of both.
+fn any_counter(edit rng: random.Rng) -> Counter {
+  first = rng.below([1, 10, 4000][rng.below(3)])
+  var counter =
+    counter_of_ids(first + 1, first + [0, 200, 3068, 9000][rng.below(4)] + rng.below(10))
+  if rng.chance(0.3) {
+    ranks = List.filled_by(rng.below(3000), _ => (rng.below(16_384), rng.below(52)))
+    counter.merge(Counter.from_bytes(registers_of(ranks + [(0, 3)], rng.below(52))))
+  }
+
+  counter
+}
+
+test "the rules of comparing hold for counters of any form and overlap" (seed: Int) {
+  var rng = random.new(seed)
+  (a, b) = (any_counter(edit rng), any_counter(edit rng))
+  var both = copy a
+  both.merge(b)
+  expect_sound_comparison(a, b)
+  expect_sound_comparison(a, both)
+  expect_sound_comparison(both, a)
 }
