@@ -1,7 +1,7 @@
 // A counter for each named level of a game.
 
 import xxh
-import ./situations { Counter }
+import ./situations { Comparison, Counter }
 
 // A name is any text, even empty, and is compared byte for byte. Two surveys that have seen the
 // same situations in the same levels are equal, however they came to see them.
@@ -54,6 +54,13 @@ pub fn Survey.counter(self, level: Str) -> read Counter { @counters.get(level) e
 
 // Returns the names of the levels that have seen something, in byte order.
 pub fn Survey.levels(self) -> List<Text> { @counters.keys().sorted() }
+
+// Compares this survey, which is a run's, with a baseline's. Returns each level that's in either,
+// with its comparison, in byte order of their names.
+pub fn Survey.compare(self, baseline: Survey) -> List<(Text, Comparison)> {
+  levels = @counters.keys() + baseline.counters.keys().filter(level => not @counters.has(level))
+  levels.sorted().map(level => (level, @counter(level).compare(baseline.counter(level))))
+}
 
 // Writes the survey, to be saved or sent to another bot: a tag, the number of levels in eight
 // bytes, each level in name order, and then the XXH32 of all that, in little-endian order. That's

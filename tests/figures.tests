@@ -1,5 +1,5 @@
 import random
-import situations { Comparison, Counter, Figure }
+import situations { Comparison, Counter, Figure, Survey }
 import ./helpers { counter_of_ids, holds, registers_of, width }
 
 const all_zeros = Figure { low: 0, estimate: 0, high: 0 }
@@ -69,12 +69,15 @@ test "that situation is new even if it raises no register" {
   expect hidden_count > 0
 }
 
+fn swapped(found: Comparison) -> Comparison {
+  Comparison { run: found.baseline, baseline: found.run, new: found.missed, missed: found.new }
+}
+
 // Checks each rule that holds for any two counters.
 fn expect_sound_comparison(run: Counter, baseline: Counter) {
   found = run.compare(baseline)
   expect found.run == run.reached() and found.baseline == baseline.reached()
-  expect baseline.compare(run)
-    == Comparison { run: found.baseline, baseline: found.run, new: found.missed, missed: found.new }
+  expect baseline.compare(run) == swapped(found)
   for figure in [found.run, found.baseline, found.new, found.missed] {
     expect 0 <= figure.low <= figure.estimate <= figure.high
   }
@@ -126,4 +129,22 @@ test "the rules of comparing hold for counters of any form and overlap" (seed: I
   expect_sound_comparison(a, b)
   expect_sound_comparison(a, both)
   expect_sound_comparison(both, a)
+}
+
+test "surveys are compared in every level that either has" {
+  var baseline = Survey.new(), run = Survey.new()
+  baseline.merge_counter("vault", counter_of_ids(0, 47))
+  baseline.merge_counter("hall", counter_of_ids(0, 99_999))
+  run.merge_counter("hall", counter_of_ids(0, 49))
+  run.merge_counter("annex", counter_of_ids(0, 5))
+
+  found = run.compare(baseline)
+  expect found.map(((level, _)) => level) == ["annex", "hall", "vault"]
+  (annex, hall, vault) = (found[0].1, found[1].1, found[2].1)
+  expect annex.new.estimate == 6 and annex.missed == all_zeros
+  expect is_nothing_certain(hall.new) and 98_000 <= hall.missed.estimate <= 101_356
+  expect vault.new == all_zeros and vault.missed.estimate == 48
+
+  expect baseline.compare(run) == found.map(((level, each)) => (level, swapped(each)))
+  expect Survey.new().compare(Survey.new()).is_empty()
 }
