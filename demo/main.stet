@@ -1,8 +1,9 @@
 // A swarm of bots wanders each level of a small dungeon. Each bot keeps a counter, and the counters
-// are merged to say how much of the level the swarm has seen.
+// are merged to say how much of the level the swarm has seen. Then two runs of the whole game are
+// compared.
 
 import random
-import situations { Counter }
+import situations { Counter, Figure, Survey }
 import ./dungeon { Direction, Level, levels }
 
 const bot_count = 16
@@ -38,8 +39,31 @@ fn count_exactly(level: Level) -> Int {
   seen.size
 }
 
-fn print_row(name: Str, cells: [Text]) {
-  Console.print(name.pad_end(14) + cells.map(cell => cell.pad_start(10)).join(""))
+// Runs the swarm through the whole game. Each night's bots take different walks.
+fn survey_game(night: Int) -> Survey {
+  var swarm = Survey.new()
+  for bot in night * bot_count..(night + 1) * bot_count {
+    var survey = Survey.new()
+    for level in levels { wander(level, bot, id => survey.add_id(level.name, id)) }
+    swarm.merge(survey)
+  }
+
+  swarm
+}
+
+fn describe(figure: Figure) -> Text {
+  "{figure.estimate.with_commas()} ({figure.low.with_commas()} to {figure.high.with_commas()})"
+}
+
+fn print_comparison(run: Survey, baseline: Survey) {
+  print_row("Level", ["New", "Missed"], width: 30)
+  for (level, found) in run.compare(baseline) {
+    print_row(level, [describe(found.new), describe(found.missed)], width: 30)
+  }
+}
+
+fn print_row(name: Str, cells: [Text], width: Size = 10) {
+  Console.print(name.pad_end(14) + cells.map(cell => cell.pad_start(width)).join(""))
 }
 
 fn main() {
@@ -57,4 +81,7 @@ fn main() {
       swarm.heap_bytes().with_commas(),
     ])
   }
+
+  Console.print("\nThe next night's run, with that one as its baseline:\n")
+  print_comparison(survey_game(night: 1), survey_game(night: 0))
 }
