@@ -17,6 +17,14 @@ const shared_fingerprint_allowance = 2
 
 // Returns `estimate()`, with a range for how many different situations the counter has seen.
 pub fn Counter.reached(self) -> Figure {
+  claim result.estimate == @estimate()
+  claim if @is_sparse() and @entries().is_empty() { result.high == 0 } else { result.low >= 1 }
+  claim if @is_sparse() {
+    result.high - result.low <= 3 and result.low == @entries().size
+  } else {
+    (result.high - result.low) * 100 <= result.estimate * 4 and result.low >= 3073
+  }
+
   if @is_empty() { return all_zeros }
   estimate = @estimate()
   if @is_sparse() { return figure_of_entries(estimate) }
@@ -32,6 +40,10 @@ pub fn Counter.reached(self) -> Figure {
 
 // Compares this counter, which is a run's, with a baseline's.
 pub fn Counter.compare(self, baseline: Counter) -> Comparison {
+  claim result.run == @reached() and result.baseline == baseline.reached()
+  claim is_figure_for_new(result.new, self, baseline)
+  claim is_figure_for_new(result.missed, baseline, self)
+
   Comparison {
     run: @reached(),
     baseline: baseline.reached(),
@@ -42,6 +54,8 @@ pub fn Counter.compare(self, baseline: Counter) -> Comparison {
 
 // Returns how many situations this counter has seen that the other hasn't.
 fn Counter.reached_beyond(self, other: Counter) -> Figure {
+  claim is_figure_for_new(result, self, other)
+
   whole = @reached()
   if @is_empty() or other.is_empty() { return whole }
   match (@form, other.form) {
@@ -63,6 +77,15 @@ fn Counter.reached_beyond(self, other: Counter) -> Figure {
 // Returns how many situations our registers have seen that theirs haven't, out of the `whole` that
 // ours have seen.
 fn figure_of_raises(ours: Packed, theirs: Packed, whole: Figure, at_least: Size = 0) -> Figure {
+  proved require whole.estimate >= 1
+
+  claim result.estimate <= whole.estimate and 1 <= result.high <= whole.high
+  claim if at_least == 0 and raises_none(ours, theirs) {
+    result.estimate == 0
+  } else {
+    result.low >= 1
+  }
+
   novelty = Novelty.of(ours, theirs)
   (fewest, likeliest, most) = novelty.range()
 
@@ -84,4 +107,26 @@ fn figure_of_raises(ours: Packed, theirs: Packed, whole: Figure, at_least: Size 
 // Returns how many situations this many of a list's entries stand for.
 fn figure_of_entries(count: Size) -> Figure {
   Figure { low: count, estimate: count, high: count + shared_fingerprint_allowance }
+}
+
+// The rules that a comparison's figure for new follows, whatever the counters hold.
+spec fn is_figure_for_new(new: Figure, run: Counter, baseline: Counter) -> Bool {
+  (if baseline.covers(run) { new.estimate == 0 } else { new.low >= 1 })
+    and new.estimate <= run.estimate()
+    and new.high <= run.reached().high
+    and (new.high == 0) == (run.estimate() == 0)
+    and (baseline.estimate() > 0 or new == run.reached())
+    and (not run.is_sparse()
+      or not baseline.is_sparse()
+      or (new.estimate == run.entries().count(each => not baseline.entries().has(each))
+        and new.high - new.low <= 3))
+}
+
+// Whether this counter already holds all that a merge of the other would bring.
+internal spec fn Counter.covers(self, other: Counter) -> Bool {
+  if @is_sparse() {
+    other.is_sparse() and every each in other.entries() { @entries().has(each) }
+  } else {
+    every register: Register { other.rank_in(register) <= @rank_in(register) }
+  }
 }

@@ -2,9 +2,10 @@
 
 import ./core/fingerprint { a_subset_counts_no_more, count_is_size_of }
 import ./situations {
-  Counter, Sighting, add_sightings, fingerprint_of_id, fingerprint_of_text,
-  meeting_nothing_changes_nothing, meetings_add_up, merges_add_up, met_by,
-  no_sightings_change_nothing, one_more_sighting, same_bytes_are_equal, same_meetings_are_equal,
+  Counter, Sighting, a_merge_changes_what_is_not_covered, add_sightings, fingerprint_of_id,
+  fingerprint_of_text, meeting_nothing_changes_nothing, meetings_add_up, merges_add_up, met_by,
+  more_meetings_cover, no_sightings_change_nothing, one_more_sighting, same_bytes_are_equal,
+  same_meetings_are_equal,
 }
 
 pub type Situation = id(u64) | text(List<u8>)
@@ -111,6 +112,33 @@ pub fn bytes_read_back(counter: Counter) -> Bool {
   claim succeeds and result
 
   sent_as_bytes(counter) == counter
+}
+
+// For any two counters, something is surely new just if a merge would change the baseline.
+pub fn new_shows_whether_a_merge_changes(run: Counter, baseline: Counter) -> Bool {
+  claim result
+
+  var merged = copy baseline
+  merged.merge(run)
+  proof a_merge_changes_what_is_not_covered(merged, baseline, run)
+  new = run.compare(baseline).new
+  if merged == baseline { new.low == 0 and new.estimate == 0 } else { new.low >= 1 }
+}
+
+// Testers are never told of something new when the baseline met all that the run did.
+pub fn no_false_alarm(run: [Situation], baseline: [Situation]) -> Bool {
+  proved require every each in run { baseline.has(each) }
+
+  claim result
+
+  (ours, theirs) = (after_meeting(Counter.new(), run), after_meeting(Counter.new(), baseline))
+  proof more_meetings_cover(theirs, ours, fingerprints_of(baseline), fingerprints_of(run))
+  new = ours.compare(theirs).new
+  new.low == 0 and new.estimate == 0
+}
+
+pub proof fn swapping_swaps_the_figures(a: Counter, b: Counter) {
+  claim a.compare(b).run == b.compare(a).baseline and a.compare(b).new == b.compare(a).missed
 }
 
 // The situations that a counter has met itself, or that merges have brought it.

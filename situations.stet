@@ -22,7 +22,7 @@ import ./core/fingerprint {
   Register, a_subset_counts_no_more, count_is_size_of, distinct_count, highest_rank, is_fingerprint,
   max_rank, of_hash, rank_of, ranks_of_a_union, register_count, register_of,
 }
-import ./core/novelty { Novelty }
+import ./core/novelty { Novelty, raises_none }
 import ./core/packed {
   Packed, grown_registers_are_reachable, packed_bytes, raised_registers_are_reachable,
   same_registers_are_equal,

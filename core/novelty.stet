@@ -5,7 +5,7 @@
 // A new situation passes a register of rank r with a chance of 2^-r / 16,384. The estimate is the
 // number of them that's likeliest to have raised just those registers, to just those ranks.
 
-import ./fingerprint { max_rank, register_count }
+import ./fingerprint { Register, max_rank, register_count }
 import ./packed { Packed }
 
 // How many registers have each rank.
@@ -20,8 +20,13 @@ pub type Novelty { pub readonly raised_count: Size, raised: Histogram, kept: His
 const deviations = 2.3
 
 pub fn Novelty.of(run: Packed, baseline: Packed) -> Novelty {
+  claim (result.raised_count == 0) == raises_none(run, baseline)
+
   var raised = [0; 64], kept = [0; 64], raised_count: Size = 0
   for register in 0..register_count {
+    invariant (raised_count == 0)
+      == every done in 0..register { run.get(done) <= baseline.get(done) }
+
     (ours, theirs) = (run.get(register), baseline.get(register))
     is_raised = ours > theirs
     raised_count += Int(is_raised)
@@ -72,3 +77,7 @@ fn Novelty.situations_per_raise(self) -> F64 {
 
 // Returns the chance that a situation falls in a given register, with a higher rank than this.
 fn chance_of_passing(rank: Size) -> F64 { 0.5.powi(rank) / F64(register_count) }
+
+pub spec fn raises_none(run: Packed, baseline: Packed) -> Bool {
+  every register: Register { run.get(register) <= baseline.get(register) }
+}

@@ -131,6 +131,8 @@ pub simd fn Sparse.merge(edit self, other: Sparse) -> Bool {
 
 // Returns how many of this list's fingerprints the other lacks.
 pub fn Sparse.count_not_in(self, other: Sparse) -> Size {
+  claim result == @entries().count(each => not other.entries().has(each))
+
   @fingerprints().count(each => other.slots.get(position_of(each, other.slots)) != each)
 }
 

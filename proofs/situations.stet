@@ -176,3 +176,33 @@ internal proof fn same_bytes_are_equal(a: Counter, b: Counter, bytes: [u8]) {
     same_fingerprints_are_equal(ours, theirs)
   }
 }
+
+internal proof fn a_merge_changes_what_is_not_covered(merged: Counter, a: Counter, b: Counter) {
+  require every register: Register {
+    merged.rank_in(register) == max(a.rank_in(register), b.rank_in(register))
+  }
+
+  require if b.is_sparse() { merged.has_list_after(a, b.entries()) } else { not merged.is_sparse() }
+
+  claim (merged == a) == a.covers(b)
+
+  if a.covers(b) {
+    if a.is_sparse() { count_is_size_of(a.entries() + b.entries(), a.entries()) }
+    if merged.form is :sparse(ours) and a.form is :sparse(theirs) {
+      same_fingerprints_are_equal(ours, theirs)
+    }
+
+    if merged.form is :packed(ours) and a.form is :packed(theirs) {
+      same_registers_are_equal(ours, theirs)
+    }
+  }
+}
+
+internal proof fn more_meetings_cover(a: Counter, b: Counter, more: [u32], fewer: [u32]) {
+  require a.is_after(Counter.new(), more), b.is_after(Counter.new(), fewer)
+  require every each in fewer { more.has(each) }
+
+  claim a.covers(b)
+
+  a_subset_counts_no_more(Counter.new().entries() + fewer, Counter.new().entries() + more)
+}
