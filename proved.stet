@@ -7,6 +7,7 @@ import ./situations {
   more_meetings_cover, no_sightings_change_nothing, one_more_sighting, same_bytes_are_equal,
   same_meetings_are_equal,
 }
+import ./survey { Survey, same_counters_are_equal }
 
 pub type Situation = id(u64) | text(List<u8>)
 
@@ -17,6 +18,12 @@ pub type Step =
   | batch(List<Sighting>)
   | merge(Size, Size)
   | merge_as_bytes(Size, Size)
+
+// The same for a swarm's surveys. Each text is a level's name.
+pub type SurveyStep =
+  | meet(Size, Text, Situation)
+  | merge_counter(Size, Text, List<Situation>)
+  | merge(Size, Size)
 
 // A swarm's counters meet situations and are merged, in any order and to any depth. Another counter
 // is given all that has reached one of them, in any order and with any repetition. The two are
@@ -114,6 +121,46 @@ pub fn bytes_read_back(counter: Counter) -> Bool {
   sent_as_bytes(counter) == counter
 }
 
+// A swarm's surveys meet situations, take in counters and are merged, in any order and to any
+// depth. Any two that the same situations have reached, in the same levels, are equal.
+pub fn surveys_that_saw_the_same_are_equal(
+  size: Size,
+  steps: [SurveyStep],
+  a: Size,
+  b: Size,
+) -> Bool {
+  require a < size, b < size
+  proved require every level: Text {
+    every each: Situation {
+      surveyed(a, level, steps).has(each) == surveyed(b, level, steps).has(each)
+    }
+  }
+
+  claim result
+
+  var swarm = List.filled(size, Survey.new())
+  proof meeting_nothing_changes_nothing(Counter.new())
+  for at, step in steps {
+    invariant swarm.size == size and have_surveyed(swarm, steps[..at])
+
+    take_survey_step(edit swarm, step, proof_only(steps[..at].list()))
+    prove steps[..at + 1] == steps[..at] + [step]
+  }
+
+  prove every level: Text { swarm[a].counter(level) == swarm[b].counter(level) } by {
+    same_situations_are_equal(
+      swarm[a].counter(level),
+      swarm[b].counter(level),
+      Counter.new(),
+      surveyed(a, level, steps),
+      surveyed(b, level, steps),
+    )
+  }
+
+  proof same_counters_are_equal(swarm[a], swarm[b])
+  swarm[a] == swarm[b]
+}
+
 // For any two counters, something is surely new just if a merge would change the baseline.
 pub fn new_shows_whether_a_merge_changes(run: Counter, baseline: Counter) -> Bool {
   claim result
@@ -201,6 +248,77 @@ fn take_step(edit swarm: [Counter], step: Step, earlier: ProofOnly<List<Step>>) 
   }
 }
 
+// The situations that have reached one level of a survey.
+spec fn surveyed(at: Int, level: Text, steps: [SurveyStep]) -> [Situation] {
+  last = steps.last() else return []
+  earlier = steps[..steps.size - 1]
+  surveyed(at, level, earlier) + match last {
+    :meet(by, name, situation) if by == at and name == level => [situation]
+    :merge_counter(into, name, met) if into == at and name == level => met
+    :merge(into, from) if into == at => surveyed(from, level, earlier)
+    else => []
+  }
+}
+
+spec fn have_surveyed(swarm: [Survey], steps: [SurveyStep]) -> Bool {
+  every at in 0..swarm.size {
+    every level: Text {
+      has_seen(swarm[at].counter(level), surveyed(at, level, steps))
+    }
+  }
+}
+
+fn take_survey_step(edit swarm: [Survey], step: SurveyStep, earlier: ProofOnly<List<SurveyStep>>) {
+  proved require have_surveyed(swarm, earlier)
+
+  claim have_surveyed(swarm, earlier + [step])
+
+  spec before = swarm.list()
+
+  match step {
+    :meet(by, level, situation) => {
+      match situation {
+        :id(id) => swarm[by].add_id(level, id)
+        :text(text) => swarm[by].add(level, text)
+      }
+
+      prove fingerprints_of([situation]) == [fingerprint_of(situation)]
+      proof situations_add_up(
+        swarm[by].counter(level),
+        before[by].counter(level),
+        Counter.new(),
+        surveyed(by, level, earlier),
+        [situation],
+      )
+    }
+    :merge_counter(into, level, met) => {
+      counter = after_meeting(Counter.new(), met)
+      swarm[into].merge_counter(level, counter)
+      proof a_merge_has_seen_both(
+        swarm[into].counter(level),
+        before[into].counter(level),
+        counter,
+        surveyed(into, level, earlier),
+        met,
+      )
+    }
+    :merge(into, from) => {
+      swarm[into].merge(copy swarm[from])
+      prove every level: Text {
+        has_seen(swarm[into].counter(level), surveyed(into, level, earlier + [step]))
+      } by {
+        a_merge_has_seen_both(
+          swarm[into].counter(level),
+          before[into].counter(level),
+          before[from].counter(level),
+          surveyed(into, level, earlier),
+          surveyed(from, level, earlier),
+        )
+      }
+    }
+  }
+}
+
 fn meet(edit counter: Counter, situation: Situation) {
   claim counter.is_after(old counter, fingerprints_of([situation]))
 
@@ -276,6 +394,21 @@ proof fn situations_add_up(
     fingerprints_of(late),
     fingerprints_of(early + late),
   )
+}
+
+proof fn a_merge_has_seen_both(
+  merged: Counter,
+  a: Counter,
+  b: Counter,
+  ours: [Situation],
+  theirs: [Situation],
+) {
+  require has_seen(a, ours), has_seen(b, theirs), merged.is_merge_of(a, b)
+
+  claim has_seen(merged, ours + theirs)
+
+  merges_add_up(merged, a, b, fingerprints_of(ours), fingerprints_of(theirs))
+  prove fingerprints_of(ours + theirs) == fingerprints_of(ours) + fingerprints_of(theirs)
 }
 
 proof fn same_situations_are_equal(

@@ -450,6 +450,14 @@ internal spec fn Counter.has_list_after(self, earlier: Counter, met: [u32]) -> B
     and (not @is_sparse() or every each: u32 { @entries().has(each) == all.has(each) })
 }
 
+// Whether this is what `merge` makes of the two.
+internal spec fn Counter.is_merge_of(self, a: Counter, b: Counter) -> Bool {
+  (if b.is_sparse() { @has_list_after(a, b.entries()) } else { not @is_sparse() })
+    and every register: Register {
+      @rank_in(register) == max(a.rank_in(register), b.rank_in(register))
+    }
+}
+
 internal spec fn fingerprint_of_text(text: [u8]) -> u32 { of_hash(xxh.xxh64_spec(text, 0)) }
 
 internal spec fn fingerprint_of_id(id: u64) -> u32 { of_hash(hash_of_id(id)) }

@@ -57,11 +57,7 @@ internal proof fn merges_add_up(
   theirs: [u32],
 ) {
   require a.is_after(Counter.new(), ours), b.is_after(Counter.new(), theirs)
-  require every register: Register {
-    merged.rank_in(register) == max(a.rank_in(register), b.rank_in(register))
-  }
-
-  require if b.is_sparse() { merged.has_list_after(a, b.entries()) } else { not merged.is_sparse() }
+  require merged.is_merge_of(a, b)
 
   claim merged.is_after(Counter.new(), ours + theirs)
 
@@ -178,11 +174,7 @@ internal proof fn same_bytes_are_equal(a: Counter, b: Counter, bytes: [u8]) {
 }
 
 internal proof fn a_merge_changes_what_is_not_covered(merged: Counter, a: Counter, b: Counter) {
-  require every register: Register {
-    merged.rank_in(register) == max(a.rank_in(register), b.rank_in(register))
-  }
-
-  require if b.is_sparse() { merged.has_list_after(a, b.entries()) } else { not merged.is_sparse() }
+  require merged.is_merge_of(a, b)
 
   claim (merged == a) == a.covers(b)
 
