@@ -7,7 +7,7 @@ import ./situations {
   more_meetings_cover, no_sightings_change_nothing, one_more_sighting, same_bytes_are_equal,
   same_meetings_are_equal,
 }
-import ./survey { Survey, same_counters_are_equal }
+import ./survey { Survey, same_counters_are_equal, surveys_with_the_same_bytes_are_equal }
 
 pub type Situation = id(u64) | text(List<u8>)
 
@@ -159,6 +159,16 @@ pub fn surveys_that_saw_the_same_are_equal(
 
   proof same_counters_are_equal(swarm[a], swarm[b])
   swarm[a] == swarm[b]
+}
+
+// Any survey arrives as itself.
+pub fn survey_bytes_read_back(sent: Survey) -> Bool {
+  claim succeeds and result
+
+  bytes = sent.to_bytes()
+  arrived = Survey.from_bytes(bytes)
+  proof surveys_with_the_same_bytes_are_equal(arrived, sent, bytes)
+  arrived == sent
 }
 
 // For any two counters, something is surely new just if a merge would change the baseline.

@@ -496,7 +496,7 @@ internal spec fn Counter.is_written_as(self, bytes: [u8]) -> Bool {
   }
 }
 
-spec fn has_good_checksum(bytes: [u8]) -> Bool {
+internal spec fn has_good_checksum(bytes: [u8]) -> Bool {
   end = bytes.size - 4
   end >= 1 and bytes.load_le32(end) == xxh.xxh32_spec(bytes[..end], 0)
 }

@@ -1,8 +1,11 @@
 // A counter for each named level of a game.
 
+part proofs/survey
+
 import xxh
 import ./situations {
-  Comparison, Counter, fingerprint_of_id, fingerprint_of_text, meeting_nothing_changes_nothing,
+  Comparison, Counter, fingerprint_of_id, fingerprint_of_text, has_good_checksum,
+  meeting_nothing_changes_nothing, same_bytes_are_equal,
 }
 
 // A name is any text, even empty, and is compared byte for byte. Two surveys that have seen the
@@ -129,12 +132,18 @@ fn levels_in_either(a: Survey, b: Survey) -> List<Text> {
 // bytes, each level in name order, and then the XXH32 of all that, in little-endian order. That's
 // 13 bytes, and 16 for each level, beyond the names and the counters' own bytes.
 pub fn Survey.to_bytes(self) -> List<u8> {
+  claim @is_written_as(result)
+
   var bytes: List<u8> = [survey_tag]
   levels = @levels()
   bytes.put_le64(u64(levels.size))
-  for level in levels {
-    put_field(edit bytes, level)
-    put_field(edit bytes, @counter(level).to_bytes())
+  for at, level in levels {
+    invariant start_of_field(bytes, 2 * at) == bytes.size
+    invariant bytes.size >= 9 and bytes[0] == 3 and bytes.load_le64(1) == levels.size
+    invariant every k in 0..at { has_level_at(bytes, k, levels[k], @counter(levels[k])) }
+
+    put_field(edit bytes, level, proof_only(2 * at))
+    put_field(edit bytes, @counter(level).to_bytes(), proof_only(2 * at + 1))
   }
 
   bytes.put_le32(xxh.xxh32(bytes))
@@ -143,15 +152,44 @@ pub fn Survey.to_bytes(self) -> List<u8> {
 
 // Reads what `to_bytes` wrote, and refuses any bytes that no survey would write.
 pub fn Survey.from_bytes(bytes: [u8]) -> Survey fails UnreadableSurvey {
+  claim if succeeds { result.is_written_as(bytes) }
+  claim every sent: Survey {
+    if sent.is_written_as(bytes) { succeeds }
+  }
+
   end = bytes.size - 4
   if end < 1 or bytes.load_le32(end) != xxh.xxh32(bytes[..end]) { fail :damaged }
   if bytes[0] != survey_tag { fail :unknown_format }
   if end < 9 { fail :damaged }
 
   var counters = Map<Text, Counter>(), rest = bytes[9..end], previous: Str = ""
+  spec body = bytes[..end]
   while not rest.is_empty() {
+    invariant rest.size <= end and rest == body[end - rest.size..]
+    invariant start_of_field(body, 2 * counters.size) == end - rest.size
+    invariant is_rising(counters.keys())
+      and (counters.is_empty() or previous == counters.key_at(counters.size - 1))
+    invariant every _, counter in counters { not counter.is_empty() }
+    invariant every at in 0..counters.size {
+      has_level_at(body, at, counters.key_at(at), counters.value_at(at))
+    }
+
+    prove every sent: Survey {
+      if sent.is_written_as(bytes) {
+        counters.size < sent.levels().size and start_of_field(body, 2 * counters.size + 2) <= end
+      }
+    } by {
+      if counters.size < sent.levels().size {
+        fields_are_in_order(body, 2 * counters.size + 2, 2 * sent.levels().size)
+      } else {
+        fields_are_in_order(body, 2 * sent.levels().size, 2 * counters.size)
+      }
+    }
+
     (name, after_name) = cut_field(rest)
     (written, after_counter) = cut_field(after_name)
+    prove name == field_at(body, 2 * counters.size)
+      and written == field_at(body, 2 * counters.size + 1)
     level = name.utf8() else fail :damaged
     counter = read_counter(written)
     is_in_order = counters.is_empty() or previous < level
@@ -161,14 +199,25 @@ pub fn Survey.from_bytes(bytes: [u8]) -> Survey fails UnreadableSurvey {
     rest = after_counter
   }
 
+  spec stated = bytes.load_le64(1)
+  proof fields_are_in_order(body, 2 * min(stated, counters.size), 2 * max(stated, counters.size))
   if bytes.load_le64(1) != u64(counters.size) { fail :damaged }
-  Survey { counters }
+  arrived = Survey { counters }
+  proof same_members_sorted(arrived.levels(), arrived.counters.keys(), (a, b) => a < b)
+  arrived
 }
 
 // A name or a counter is written as its size in eight bytes, and then itself.
-fn put_field(edit out: List<u8>, field: [u8]) {
+fn put_field(edit out: List<u8>, field: [u8], count: ProofOnly<Int>) {
+  proved require count >= 0, start_of_field(out, count) == out.size
+
+  claim out.size >= old out.size and out[..old out.size] == old out
+  claim start_of_field(out, count + 1) == out.size and field_at(out, count) == field
+  claim every at in 0..count { field_at(out, at) == field_at(old out, at) }
+
   out.put_le64(u64(field.size))
   out.extend(field)
+  proof one_more_field(out, old out, count, field)
 }
 
 // Returns the field that the bytes start with, and what follows it.
