@@ -144,7 +144,6 @@ pub fn surveys_that_saw_the_same_are_equal(
     invariant swarm.size == size and have_surveyed(swarm, steps[..at])
 
     take_survey_step(edit swarm, step, proof_only(steps[..at].list()))
-    prove steps[..at + 1] == steps[..at] + [step]
   }
 
   prove every level: Text { swarm[a].counter(level) == swarm[b].counter(level) } by {
@@ -252,8 +251,6 @@ fn take_step(edit swarm: [Counter], step: Step, earlier: ProofOnly<List<Step>>) 
         fingerprints_of(had),
         fingerprints_of(reached(from, earlier)),
       )
-      prove fingerprints_of(had + reached(from, earlier))
-        == fingerprints_of(had) + fingerprints_of(reached(from, earlier))
     }
   }
 }
@@ -418,7 +415,6 @@ proof fn a_merge_has_seen_both(
   claim has_seen(merged, ours + theirs)
 
   merges_add_up(merged, a, b, fingerprints_of(ours), fingerprints_of(theirs))
-  prove fingerprints_of(ours + theirs) == fingerprints_of(ours) + fingerprints_of(theirs)
 }
 
 proof fn same_situations_are_equal(

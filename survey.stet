@@ -138,8 +138,8 @@ pub fn Survey.to_bytes(self) -> List<u8> {
   levels = @levels()
   bytes.put_le64(u64(levels.size))
   for at, level in levels {
+    // The bytes hold just the levels so far, as two fields each.
     invariant start_of_field(bytes, 2 * at) == bytes.size
-    invariant bytes.size >= 9 and bytes[0] == 3 and bytes.load_le64(1) == levels.size
     invariant every k in 0..at { has_level_at(bytes, k, levels[k], @counter(levels[k])) }
 
     put_field(edit bytes, level, proof_only(2 * at))
@@ -207,7 +207,8 @@ pub fn Survey.from_bytes(bytes: [u8]) -> Survey fails UnreadableSurvey {
   arrived
 }
 
-// A name or a counter is written as its size in eight bytes, and then itself.
+// A name or a counter is written as its size in eight bytes, and then itself. For the proof,
+// `count` is how many fields come before it.
 fn put_field(edit out: List<u8>, field: [u8], count: ProofOnly<Int>) {
   proved require count >= 0, start_of_field(out, count) == out.size
 

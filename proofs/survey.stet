@@ -78,6 +78,4 @@ internal proof fn surveys_with_the_same_bytes_are_equal(a: Survey, b: Survey, by
       field_at(bytes[..bytes.size - 4], 2 * at + 1),
     )
   }
-
-  same_counters_are_equal(a, b)
 }
