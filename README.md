@@ -1,5 +1,5 @@
 # situations
-How many different situations have your bots reached in this level? This package estimates that without keeping the situations. Each bot has a HyperLogLog counter for the level, and the counters merge across the swarm.
+How many different situations have your bots reached in this level? This package estimates that without keeping the situations. Each bot has a HyperLogLog counter for the level, and the counters merge across the swarm. A survey holds a counter for every level of a game, and comparing two says what tonight's run reached that earlier runs didn't, and what it missed.
 
 A counter starts as a sorted list of four-byte entries, with gaps that make it quick to search and add to, so it takes four to eight bytes a situation. At 3,073 situations it turns into 16,384 six-bit registers, which take 12,288 bytes however much more it sees. While it's a list the count is usually exact, and seldom more than one short. After that its standard error is 0.8% or less.
 
@@ -30,12 +30,50 @@ fn main() {
 | `situations.add_sightings(edit counters, sightings)` | Does an `add_id` for each `Sighting { counter, id }`, where `counter` is a position in the list. It's over twice as fast when sightings hop among thousands of counters. |
 | `merge(other)` | Takes in all that another counter has seen. Merging the same one twice does no harm. |
 | `estimate()` | Returns about how many different situations it has seen. |
+| `reached()` | Returns that estimate as a `Figure { low, estimate, high }`. |
+| `compare(baseline)` | Returns a `Comparison` of four figures: what the `run` and the `baseline` each reached, what's `new` (only this counter reached it) and what was `missed` (only the baseline did). |
 | `to_bytes()`, `Counter.from_bytes(bytes)` | Write and read a counter, in at most 12,293 bytes. Reading fails if the bytes are damaged, or hold a counter that no sightings could make. |
 | `is_sparse()`, `heap_bytes()`, `registers()` | Show its form, its memory and its registers. |
 
 `add_sightings` checks its positions at run time, and panics before it changes anything if one isn't in the list. The compiler may warn that this check is slow, but it's just one pass, so write `// allow(slow-guard): one pass over the batch.` above your call.
 
 The hashes are XXH64 and SplitMix64, with no secret, so someone who picks situations for their hashes can make the estimate as wrong as they like. So can anyone who sends you bytes, since the checksum only catches accidents. A merge can't be undone, so merge only from bots that you trust.
+
+## Surveys
+```stet
+import testing/situations { Survey }
+
+fn main() {
+  var baseline = Survey.new(), tonight = Survey.new()
+  for id in u64(0)..100_000 { baseline.add_id("hall", id) }
+  for id in u64(0)..101_000 { tonight.add_id("hall", id) }
+
+  for (level, found) in tonight.compare(baseline) {
+    Console.print("{level}: {found.new.low} to {found.new.high} new")  // hall: 792 to 1229 new
+  }
+}
+```
+
+| Call | What it does |
+|-|-|
+| `add(level, bytes)`, `add_id(level, number)` | Count a situation in a level. A name is any text, even empty, compared byte for byte. |
+| `merge_counter(level, counter)` | Takes a counter into a level. |
+| `merge(other)` | Takes in another survey, level by level. |
+| `counter(level)` | Returns a level's counter, which is empty for an unknown name. |
+| `levels()` | Lists the levels that have seen something, in byte order of their names. |
+| `compare(baseline)` | Returns a name and a `Comparison` for each level in either survey, in the same order. |
+| `to_bytes()`, `Survey.from_bytes(bytes)` | Write and read a survey, in 13 bytes plus 16 a level beyond its names and its counters' own bytes. Reading fails with `UnreadableSurvey` for any bytes that no survey would write. |
+
+## Reading a range
+The truth is from `low` to `high`, inclusive, at least nine times in ten, and `estimate` is the best guess. In tests it's 96 times in 100 or more, so in a game of 1,000 large levels, expect a few dozen ranges to just miss. What follows for new holds for missed too.
+
+- **A low of 1 or more means that something is certainly new.** That's just when merging the run into the baseline would change it.
+- **A low and an estimate of 0 mean that nothing new showed,** and not that there's none. The high says how much could be hiding. It's 0 only if the run is empty.
+- **The more the baseline has seen, the more it can hide.** A new situation shows only if it raises one of a grown baseline's registers. Against 100,000 about one in 9 does, and against a million one in 85. So 1,000 new situations get a range about 430 wide against the first, and 1,450 against the second. For a small run against a large baseline, go by the range, since the estimate tends to be low.
+- **Two lists are compared entry by entry.** The high is 2 over the count, in case situations share an entry.
+- **The four figures needn't add up,** since each is estimated separately. Use new and missed, and don't subtract what the two reached.
+
+What a grown counter has reached is its estimate, give or take just under 2%.
 
 ## The demo
 Sixteen bots wander a dungeon of levers and doors. Build it with `stet build demo/main.stet -o tmp/demo`, and run `tmp/demo`:
@@ -47,7 +85,16 @@ Sixteen bots wander a dungeon of levers and doors. Build it with `stet build dem
     Clock tower        6,451     6,528    -1.18%    packed    12,288
     Signal box       686,965   684,283     0.39%    packed    12,288
 
-The Vault has eight levers, but the bots found only 48 situations there, because its door's lever is behind the door.
+The Vault has eight levers, but the bots found only 48 situations there, because its door's lever is behind the door. The demo then compares the next night's run with that one:
+
+    Level                                    New                        Missed
+    Broom cupboard                    0 (0 to 2)                    0 (0 to 2)
+    Clock tower                       0 (0 to 6)                    0 (0 to 6)
+    Signal box      506,043 (490,637 to 521,778)  509,741 (494,300 to 525,510)
+    Vault                             0 (0 to 2)                    0 (0 to 2)
+    Wine cellar                       0 (0 to 2)                    0 (0 to 2)
+
+The bots have stopped finding anything in four levels, but have much of the Signal box still to see.
 
 ## Speed
 `stet build bench/night.stet -o tmp/night` builds a night of testing by 64 bots in 64 levels, which have from 10 to 4 million situations. It puts 100,000,000 sightings into 4,096 counters in each of four ways. These times are from one core of a virtual Xeon, include making up the sightings, and vary by a quarter from run to run.
@@ -62,6 +109,8 @@ The Vault has eight levers, but the bots found only 48 situations there, because
 The third mostly waits for memory, one sighting at a time, so use batches if you can. A progress report takes about 30 ms to write, read back, estimate and merge every counter, and estimate its level after each. The counters take 34 MB. The whole program peaks at 44 MB, since the allocator keeps some of what they outgrew.
 
 bench/main.stet also times levels that all have over a million situations, which take 8 s by `add_id` and 3 s by `add_sightings`. The slowest levels are those that just fit in a list, which then has no gaps left. If every level has 3,072 situations, sightings take two to three times as long as they do in those huge levels.
+
+bench/surveys.stet counts 100,000,000 ids by name, staying in a level for 5,000, in 1.7 s. It compares two surveys of 1,000 grown levels in 0.06 s.
 
 ## What's proved
 The laws that span several calls are in proved.stet. A situation's *fingerprint* is the top 26 bits of its hash, and its rank.
@@ -78,17 +127,26 @@ The laws that span several calls are in proved.stet. A situation's *fingerprint*
 - No counter, even from bytes, has an entry that no hash gives, a register over 51, or registers that are all empty.
 - Both of the estimator's tallies, the one in vectors and the plain one, count every register at its weight. The formula that turns a tally into an estimate isn't proved.
 - `heap_bytes` is never over 12,288, and is exactly that once a counter has grown. For a list it's four to eight bytes an entry, or 16 bytes for one entry.
-- Nothing in the package can overflow or index out of range, whatever bytes it's given.
+- A swarm's surveys may take ids, texts and counters, and be merged in any order and to any depth. Any two that the same situations have reached, in the same levels, are equal. Counting in one level changes no other.
+- A survey lists just the levels that have seen something, once each and in order. Comparing surveys lists just those in either, with the comparison of their counters.
+- Every survey's bytes read back as an equal survey. Bytes are accepted only if they hold just the levels of the survey that's returned, in order, under a tag that no counter has.
+- Every figure has 0 ≤ low ≤ estimate ≤ high. `reached` has the counter's estimate, and is all zeros for an empty one. It's at most 3 wide for a list. For a grown counter it's at most 4% wide, and starts at 3,073 or more.
+- For any two counters, new's low is at least 1 if merging the run would change the baseline, and otherwise its low and estimate are 0. They're always 0 if the baseline met all that the run did.
+- New's estimate and high never exceed the run's own, and its high is 0 just if the run is empty. Against an empty baseline it's the run's figure. For two lists, its estimate is exactly how many of the run's entries the baseline lacks, and it's at most 3 wide.
+- Swapping two counters swaps the figures of their comparison.
+- Nothing in the package can overflow or index out of range, whatever bytes it's given, so no accepted counter crashes a comparison.
 
 A batch's positions aren't proved to be in its list. They're checked on every call.
 
 ## What's only tested
 - The estimate of a counter that has grown: its accuracy, and that it never falls. Also that different situations seldom share a fingerprint.
+- That ranges hold the truth nine times in ten, and how close and how narrow new and missed are once either counter has grown. test/ranges.sh tries 504 mixes of size and overlap 200 times each. Sets of over a million situations are simulated there, by drawing their registers.
+- That equal surveys write the same bytes, how many they write, and which failure bad ones get.
 - That bytes which were changed on the way are refused. That rests on a 32-bit checksum, so about one random change in four billion gets past it.
 - That nearly empty registers are refused whenever they couldn't have outgrown a list. It's proved that none which could are refused.
 - That `add_id` hashes by SplitMix64. Its claims name the same function that it calls, and a test compares that with a published value.
 - Where each register's six bits go in a grown counter's bytes, which other builds rely on. The claims read a register by the same function that the code does.
 - That equal counters are the same key in a Map or a Set.
-- Memory. `heap_bytes` works it out from the list's length, and leaves out the counter's own 32 bytes and the allocator's overhead. Tests check that adding, merging and reading allocate no more than a few times that. Measured by hand, a counter takes 48 bytes in all with three situations, and 12.5 KB when it's full.
+- Memory. `heap_bytes` works it out from the list's length, and leaves out the counter's own 32 bytes and the allocator's overhead. Tests check that adding, merging and reading allocate no more than a few times that. Measured by hand, a counter takes 48 bytes in all with three situations, and 12.5 KB when it's full. A test checks that a survey allocates at most 400 bytes for each barely used level.
 
-The tests also compare counters with a textbook HyperLogLog, and with a plain counter that gives every answer and byte (tests/plain.tests). test/full_size.sh runs bench/main.stet, which checks its estimates against exact counts, test/night.sh checks that the night's reports haven't changed, and test/installed.sh adds the package to a new project and runs the example above.
+The tests also compare counters with a textbook HyperLogLog, and with a plain counter that gives every answer and byte (tests/plain.tests). test/full_size.sh runs bench/main.stet, which checks its estimates against exact counts, test/night.sh checks that the night's reports haven't changed, test/surveys.sh runs bench/surveys.stet, and test/installed.sh adds the package to a new project and runs the examples above.

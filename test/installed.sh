@@ -17,14 +17,21 @@ build_without_warnings() {
   stet build
 }
 
-sed -n '/^```stet$/,/^```$/p' "$package/README.md" | grep -v '^```' > example.txt
-build_without_warnings < example.txt
+build_readme_example() {
+  awk -v wanted="$1" '/^```/ { inside = /stet/ && ++count == wanted; next } inside' \
+    "$package/README.md" > example.txt
+  build_without_warnings < example.txt
+}
+
+build_readme_example 1
 test "$(tmp/main)" = "3 situations"
+build_readme_example 2
+test "$(tmp/main)" = "hall: 792 to 1229 new"
 
 # This makes every public call, on input that the compiler knows nothing about. Its one allow
 # note is the one that the README gives.
 build_without_warnings <<'END'
-import testing/situations { Counter, Sighting }
+import testing/situations { Counter, Sighting, Survey }
 
 // Each argument is a situation, for the counter at the position that its length gives.
 fn main() {
@@ -40,12 +47,26 @@ fn main() {
 
   Console.print("{counters.map(counter => counter.estimate())} {swarm.estimate()}")
   Console.print("{swarm.is_sparse()} {swarm.heap_bytes()} {swarm.registers().count(r => r > 0)}")
+
+  var run = Survey.new(), baseline = Survey.new()
+  baseline.merge_counter("hall", swarm)
+  run.merge(Survey.from_bytes(baseline.to_bytes()))
+  for word in Env.args() {
+    run.add("attic", word)
+    run.add_id("hall", u64(word.size))
+  }
+
+  hall = run.counter("hall")
+  Console.print("{run.levels().join(" ")} {run.compare(baseline).map(((_, found)) => found.new.low)}")
+  Console.print("{hall.reached().low} {hall.compare(counters[1]).new.low}")
 }
 END
 tmp/main a bb a > printed.txt
 diff - printed.txt <<END
 [0, 1, 1] 5
 true 32 5
+attic hall [2, 0]
+5 4
 END
 
 # A position that isn't in the list stops the program.
