@@ -1,7 +1,7 @@
 # Notes
 
 ## Open questions
-None.
+- Is it right that rounding never takes a low of 1 or more down to 0? The rounding ticket's words would turn three certainly new situations, (3, 3, 5), into (0, 0, 100) at a step of 100. That reads as nothing new, which breaks rule 9. So such a low counts as a number that can't be rounded, and the result is (3, 3, 100). It goes for every figure, since one for new can be rounded on its own, and looks like any other.
 
 ## Rules that must always hold
 1. Merging counters gives exactly the registers that one counter would hold had it seen everything, whatever the order or repetition.
@@ -12,9 +12,11 @@ None.
 6. A barely used counter stays tiny, and no counter takes more than a dozen or so kilobytes.
 7. A counter that's sent to another bot arrives as the same counter, or is refused.
 8. Surveys that saw the same situations in the same levels are equal, whatever the order, repetition or merging, and one that's sent arrives the same or is refused.
-9. A run that reached nothing beyond its baseline never shows a low or an estimate above 0 for new, and one that would change the baseline always does.
-10. Every figure has 0 ≤ low ≤ estimate ≤ high, and its range holds the truth at least nine times in ten, at any sizes and overlap, unless situations were picked for their hashes.
+9. A run that reached nothing beyond its baseline never shows a low or an estimate above 0 for new, and one that would change the baseline always does, rounded or not.
+10. Every figure, rounded or not, has 0 ≤ low ≤ estimate ≤ high, and its range holds the truth at least nine times in ten, at any sizes and overlap, unless situations were picked for their hashes.
 11. No accepted counter crashes a comparison.
+12. Rounding moves no number by a whole step or more.
+13. Rounding again to the same step changes nothing.
 
 ## Other rules
 - Bots may be in different processes. They're trusted, so bytes aren't signed and the hashes have no secret.
@@ -29,4 +31,7 @@ None.
 - A range includes both ends, and its width is high minus low. A high too large for an Int is given as the largest Int.
 - Swapping run and baseline swaps the figures exactly, so each rule for new covers missed too.
 - New's estimate and high never exceed the run's own. Against an empty baseline, new is the run's reached figure, and for an empty run it's all zeros.
-- A grown run has seen at least 3,073 situations, so against a list, new's low is at least 3,073 less the list's entries.
+- A grown run has seen at least 3,073 situations, so against a list, new's low is at least 3,073 less the list's entries, before rounding.
+- Rounding takes the estimate to the nearest multiple of the step, with a half going up, the low down and the high up. A step below 1 is the caller's mistake, and panics.
+- A number is left as it was if its multiple is too large for an Int. So is a low from 1 to just under the step, and then the estimate too if it would go to 0.
+- The limits on a range's width apply before rounding.
