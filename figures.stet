@@ -52,6 +52,30 @@ pub fn Counter.compare(self, baseline: Counter) -> Comparison {
   }
 }
 
+// Rounds to multiples of `step`: the low down, the high up, and the estimate to the nearest, with a
+// half going up. A number is left as it was if its multiple wouldn't fit in an Int, or would hide
+// that something was certainly seen.
+pub fn Figure.rounded(self, step: Int) -> Figure {
+  require step >= 1
+
+  // Testers read a low of 0 as nothing certain, so a low under one step can't be rounded.
+  low = if @low < step { @low } else { round_to_step(@low, step, :floor) }
+  nearest = round_to_step(@estimate, step, :half_up)
+  Figure {
+    low,
+    estimate: if nearest < low { @estimate } else { nearest },
+    high: round_to_step(@high, step, :ceiling),
+  }
+}
+
+// Returns the number as it was if its multiple wouldn't fit in an Int.
+fn round_to_step(number: Int, step: Int, rounding: Round) -> Int {
+  proved require number >= 0, step >= 1
+
+  steps = number.mul_div(1, step, rounding) else never
+  steps.checked_mul(step) else number
+}
+
 // Returns how many situations this counter has seen that the other hasn't.
 fn Counter.reached_beyond(self, other: Counter) -> Figure {
   claim is_figure_for_new(result, self, other)
