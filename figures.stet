@@ -68,6 +68,18 @@ pub fn Figure.rounded(self, step: Int) -> Figure {
   }
 }
 
+// Rounds all four figures to the same step, as `Figure.rounded` does.
+pub fn Comparison.rounded(self, step: Int) -> Comparison {
+  require step >= 1
+
+  Comparison {
+    run: @run.rounded(step),
+    baseline: @baseline.rounded(step),
+    new: @new.rounded(step),
+    missed: @missed.rounded(step),
+  }
+}
+
 // Returns the number as it was if its multiple wouldn't fit in an Int.
 fn round_to_step(number: Int, step: Int, rounding: Round) -> Int {
   proved require number >= 0, step >= 1

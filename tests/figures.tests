@@ -89,6 +89,15 @@ fn expect_sound_comparison(run: Counter, baseline: Counter) {
   if baseline == Counter.new() { expect found.new == found.run }
   expect if run == Counter.new() { found.new == all_zeros } else { found.new.high > 0 }
   if run.is_sparse() and baseline.is_sparse() { expect width(found.new) <= 3 }
+
+  // A rounded comparison is read like any other.
+  for step in [7, 1000, Int.max_value() / 3, Int.max_value()] {
+    rounded = found.rounded(step)
+    expect if both == baseline { is_nothing_certain(rounded.new) } else { rounded.new.low >= 1 }
+    expect rounded.new.estimate <= rounded.run.estimate and rounded.new.high <= rounded.run.high
+    expect (rounded.new.high == 0) == (run == Counter.new())
+    expect swapped(found).rounded(step) == swapped(rounded)
+  }
 }
 
 test "the fullest and the emptiest counters that are accepted can be compared with any other" {

@@ -1,5 +1,5 @@
 import sim
-import situations { Counter, Figure }
+import situations { Comparison, Counter, Figure, Survey }
 import tasks
 import ./helpers { counter_of_ids, registers_of }
 
@@ -90,4 +90,50 @@ test "a figure refuses a step below 1" {
     reason: :panic,
     ..,
   }
+}
+
+test "a comparison's four figures are rounded to the same step" {
+  found = counter_of_ids(0, 100_999).compare(counter_of_ids(0, 99_999)).rounded(100)
+  expect found.run == figure(100_400, 102_400, 104_500)
+  expect found.baseline == figure(99_300, 101_400, 103_400)
+  expect found.new == figure(700, 1000, 1300) and found.missed == figure(0, 0, 100)
+  expect found.rounded(100) == found
+}
+
+test "each level's comparison from two surveys can be rounded" {
+  var baseline = Survey.new(), run = Survey.new()
+  baseline.merge_counter("hall", counter_of_ids(0, 1999))
+  run.merge_counter("hall", counter_of_ids(1000, 3499))
+  run.merge_counter("annex", counter_of_ids(0, 599))
+
+  annex = Comparison {
+    run: figure(500, 500, 750),
+    baseline: figure(0, 0, 0),
+    new: figure(500, 500, 750),
+    missed: figure(0, 0, 0),
+  }
+
+  hall = Comparison {
+    run: figure(2500, 2500, 2750),
+    baseline: figure(2000, 2000, 2250),
+    new: figure(1500, 1500, 1750),
+    missed: figure(1000, 1000, 1250),
+  }
+
+  rounded = run.compare(baseline).map(((level, found)) => (level, found.rounded(250)))
+  expect rounded == [("annex", annex), ("hall", hall)]
+}
+
+test "one situation that's new or missed still shows after rounding" {
+  found = counter_of_ids(1, 500).compare(counter_of_ids(0, 499))
+  expect found.rounded(100).new == figure(1, 1, 100)
+  expect found.rounded(100).missed == figure(1, 1, 100)
+  expect found.new.rounded(100) == figure(1, 1, 100)
+}
+
+test "a comparison refuses a step below 1" {
+  step = each(0, -10)
+  found = counter_of_ids(0, 9).compare(Counter.new())
+  sim.allow_panics(1)
+  expect tasks.isolated(() => found.rounded(step)) fails tasks.StopReport { reason: :panic, .. }
 }
