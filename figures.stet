@@ -58,6 +58,23 @@ pub fn Counter.compare(self, baseline: Counter) -> Comparison {
 pub fn Figure.rounded(self, step: Int) -> Figure {
   require step >= 1
 
+  claim result.low == if @low < step { @low } else { multiple_below(@low, step) }
+  claim result.high == if_it_fits(multiple_above(@high, step), @high)
+  claim result.estimate
+    == if @low >= 1 and nearest_multiple(@estimate, step) == 0 {
+      @estimate
+    } else {
+      if_it_fits(nearest_multiple(@estimate, step), @estimate)
+    }
+
+  // The range still holds all that it did, and no number moves by a whole step.
+  claim 0 <= @low - result.low < step and 0 <= result.high - @high < step
+  claim -step < 2 * (result.estimate - @estimate) <= step
+
+  // Rounding neither hides what's certain nor shows something where there was nothing.
+  claim (result.low >= 1) == (@low >= 1) and (result.high >= 1) == (@high >= 1)
+  claim if @estimate == 0 { result.estimate == 0 }
+
   // Testers read a low of 0 as nothing certain, so a low under one step can't be rounded.
   low = if @low < step { @low } else { round_to_step(@low, step, :floor) }
   nearest = round_to_step(@estimate, step, :half_up)
@@ -71,6 +88,9 @@ pub fn Figure.rounded(self, step: Int) -> Figure {
 // Rounds all four figures to the same step, as `Figure.rounded` does.
 pub fn Comparison.rounded(self, step: Int) -> Comparison {
   require step >= 1
+
+  claim result.run == @run.rounded(step) and result.baseline == @baseline.rounded(step)
+  claim result.new == @new.rounded(step) and result.missed == @missed.rounded(step)
 
   Comparison {
     run: @run.rounded(step),
@@ -156,6 +176,21 @@ spec fn is_figure_for_new(new: Figure, run: Counter, baseline: Counter) -> Bool 
       or not baseline.is_sparse()
       or (new.estimate == run.entries().count(each => not baseline.entries().has(each))
         and new.high - new.low <= 3))
+}
+
+spec fn multiple_below(number: Int, step: Int) -> Int { number - number % step }
+
+spec fn multiple_above(number: Int, step: Int) -> Int {
+  if number % step == 0 { number } else { multiple_below(number, step) + step }
+}
+
+spec fn nearest_multiple(number: Int, step: Int) -> Int {
+  (below, above) = (multiple_below(number, step), multiple_above(number, step))
+  if number - below < above - number { below } else { above }
+}
+
+spec fn if_it_fits(multiple: Int, otherwise: Int) -> Int {
+  if multiple <= Int.max_value() { multiple } else { otherwise }
 }
 
 // Whether this counter already holds all that a merge of the other would bring.

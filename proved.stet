@@ -2,10 +2,10 @@
 
 import ./core/fingerprint { a_subset_counts_no_more, count_is_size_of }
 import ./situations {
-  Counter, Sighting, a_merge_changes_what_is_not_covered, add_sightings, fingerprint_of_id,
-  fingerprint_of_text, meeting_nothing_changes_nothing, meetings_add_up, merges_add_up, met_by,
-  more_meetings_cover, no_sightings_change_nothing, one_more_sighting, same_bytes_are_equal,
-  same_meetings_are_equal,
+  Comparison, Counter, Figure, Sighting, a_merge_changes_what_is_not_covered, add_sightings,
+  fingerprint_of_id, fingerprint_of_text, meeting_nothing_changes_nothing, meetings_add_up,
+  merges_add_up, met_by, more_meetings_cover, no_sightings_change_nothing, one_more_sighting,
+  same_bytes_are_equal, same_meetings_are_equal,
 }
 import ./survey { Survey, same_counters_are_equal, surveys_with_the_same_bytes_are_equal }
 
@@ -195,6 +195,42 @@ pub fn no_false_alarm(run: [Situation], baseline: [Situation]) -> Bool {
 
 pub proof fn swapping_swaps_the_figures(a: Counter, b: Counter) {
   claim a.compare(b).run == b.compare(a).baseline and a.compare(b).new == b.compare(a).missed
+}
+
+pub proof fn rounding_a_figure_again_changes_nothing(figure: Figure, step: Int) {
+  require step >= 1
+
+  claim figure.rounded(step).rounded(step) == figure.rounded(step)
+}
+
+pub proof fn rounding_a_comparison_again_changes_nothing(found: Comparison, step: Int) {
+  require step >= 1
+
+  claim found.rounded(step).rounded(step) == found.rounded(step)
+
+  rounding_a_figure_again_changes_nothing(found.run, step)
+  rounding_a_figure_again_changes_nothing(found.baseline, step)
+  rounding_a_figure_again_changes_nothing(found.new, step)
+  rounding_a_figure_again_changes_nothing(found.missed, step)
+}
+
+pub proof fn a_step_of_one_changes_nothing(figure: Figure) { claim figure.rounded(1) == figure }
+
+// To any step, something is still surely new just if a merge would change the baseline.
+pub fn rounded_new_shows_whether_a_merge_changes(
+  run: Counter,
+  baseline: Counter,
+  step: Int,
+) -> Bool {
+  proved require step >= 1
+
+  claim result
+
+  var merged = copy baseline
+  merged.merge(run)
+  proof a_merge_changes_what_is_not_covered(merged, baseline, run)
+  new = run.compare(baseline).rounded(step).new
+  if merged == baseline { new.low == 0 and new.estimate == 0 } else { new.low >= 1 }
 }
 
 // The situations that a counter has met itself, or that merges have brought it.
