@@ -75,6 +75,40 @@ The truth is from `low` to `high`, inclusive, at least nine times in ten, and `e
 
 What a grown counter has reached is its estimate, give or take just under 2%.
 
+## Rounding
+A figure's last digits mean little, so for a report, `rounded(step)` rounds it to a step of your choice. On a `Comparison`, it rounds all four figures to that step. Nothing is rounded unless you ask.
+
+```stet
+import testing/situations { Figure, Survey }
+
+fn show(label: Str, figure: Figure) {
+  Console.print("{label}: {figure.estimate} ({figure.low} to {figure.high})")
+}
+
+fn main() {
+  var baseline = Survey.new(), tonight = Survey.new()
+  for id in u64(0)..100_000 { baseline.add_id("hall", id) }
+  for id in u64(0)..101_000 { tonight.add_id("hall", id) }
+
+  before = baseline.counter("hall").reached()
+  show("before", before)  // before: 101356 (99369 to 103343)
+  show("roughly", before.rounded(1000))  // roughly: 101000 (99000 to 104000)
+
+  for (level, found) in tonight.compare(baseline) {
+    rounded = found.rounded(100)
+    show("new in {level}", rounded.new)  // new in hall: 1000 (700 to 1300)
+    show("missed in {level}", rounded.missed)  // missed in hall: 0 (0 to 100)
+  }
+}
+```
+
+- **The estimate goes to the nearest multiple of the step,** and a half goes up. The low goes down to a multiple and the high goes up to one, so the range still holds all that it did. A number that's already a multiple stays.
+- **A low of 1 or more never becomes 0,** since that would hide something that's certainly new. If it's under one step it's left as it was, and so is its estimate if that would become 0. So to a step of 100, 3 (3 to 5) is 3 (3 to 100), and 60 (60 to 62) is 100 (60 to 100). That goes for every figure, and not just new.
+- **A number whose multiple is too large for an Int** is left as it was too.
+- **The step is any whole number from 1 up.** A smaller one panics, so check a step that comes from a user.
+
+Read a rounded figure as you would any other, except that the counts and widths in the last section are before rounding.
+
 ## The demo
 Sixteen bots wander a dungeon of levers and doors. Build it with `stet build demo/main.stet -o tmp/demo`, and run `tmp/demo`:
 
@@ -134,9 +168,12 @@ The laws that span several calls are in proved.stet. A situation's *fingerprint*
 - For any two counters, new's low is at least 1 if merging the run would change the baseline, and otherwise its low and estimate are 0. They're always 0 if the baseline met all that the run did.
 - New's estimate and high never exceed the run's own, and its high is 0 just if the run is empty. Against an empty baseline it's the run's figure. For two lists, its estimate is exactly how many of the run's entries the baseline lacks, and it's at most 3 wide.
 - Swapping two counters swaps the figures of their comparison.
+- Rounding gives just the numbers that its section above describes, for any figure and step, and rounding a comparison rounds each of its four figures. The result still has 0 ≤ low ≤ estimate ≤ high. The other rules for figures above are proved before rounding.
+- Rounding never narrows a range, and moves no number by a whole step or more. A step of 1 changes nothing, and nor does rounding again to the same step.
+- Rounded to any step, new's low is still at least 1 if merging the run would change the baseline, and otherwise its low and estimate are still 0.
 - Nothing in the package can overflow or index out of range, whatever bytes it's given, so no accepted counter crashes a comparison.
 
-A batch's positions aren't proved to be in its list. They're checked on every call.
+A batch's positions aren't proved to be in its list, nor a step to be 1 or more. They're checked on every call.
 
 ## What's only tested
 - The estimate of a counter that has grown: its accuracy, and that it never falls. Also that different situations seldom share a fingerprint.

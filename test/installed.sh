@@ -27,6 +27,10 @@ build_readme_example 1
 test "$(tmp/main)" = "3 situations"
 build_readme_example 2
 test "$(tmp/main)" = "hall: 792 to 1229 new"
+build_readme_example 3
+tmp/main > printed.txt
+# Its comments show what it prints.
+sed -n 's|.*  // ||p' example.txt | diff - printed.txt
 
 # This makes every public call, on input that the compiler knows nothing about. Its one allow
 # note is the one that the README gives.
@@ -59,6 +63,9 @@ fn main() {
   hall = run.counter("hall")
   Console.print("{run.levels().join(" ")} {run.compare(baseline).map(((_, found)) => found.new.low)}")
   Console.print("{hall.reached().low} {hall.compare(counters[1]).new.low}")
+
+  step = Env.args().size
+  Console.print("{hall.reached().rounded(step).low} {hall.compare(swarm).rounded(step).run.high}")
 }
 END
 tmp/main a bb a > printed.txt
@@ -67,10 +74,17 @@ diff - printed.txt <<END
 true 32 5
 attic hall [2, 0]
 5 4
+3 9
 END
 
+expect_refusal() {
+  status=0
+  tmp/main "$@" > /dev/null 2> stopped.txt || status=$?
+  test $status = 101
+  grep -q "stopped: Requires" stopped.txt
+}
+
 # A position that isn't in the list stops the program.
-status=0
-tmp/main a ccc 2> stopped.txt || status=$?
-test $status = 101
-grep -q "stopped: Requires" stopped.txt
+expect_refusal a ccc
+# So does a step of 0, which is what no arguments give.
+expect_refusal
