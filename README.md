@@ -186,4 +186,4 @@ A batch's positions aren't proved to be in its list, nor a step to be 1 or more.
 - That equal counters are the same key in a Map or a Set.
 - Memory. `heap_bytes` works it out from the list's length, and leaves out the counter's own 32 bytes and the allocator's overhead. Tests check that adding, merging and reading allocate no more than a few times that. Measured by hand, a counter takes 48 bytes in all with three situations, and 12.5 KB when it's full. A test checks that a survey allocates at most 400 bytes for each barely used level.
 
-The tests also compare counters with a textbook HyperLogLog, and with a plain counter that gives every answer and byte (tests/plain.tests). test/full_size.sh runs bench/main.stet, which checks its estimates against exact counts, test/night.sh checks that the night's reports haven't changed, test/surveys.sh runs bench/surveys.stet, and test/installed.sh adds the package to a new project and runs the examples above.
+The tests also compare counters with a textbook HyperLogLog, and with a plain counter that gives every answer and byte (tests/plain.tests). test/full_size.sh runs bench/main.stet, which checks its estimates against exact counts, test/night.sh checks that the night's reports haven't changed, test/surveys.sh runs bench/surveys.stet, and test/readme.sh runs the examples above. `sh slow/installed.sh` adds the package to a new project, and makes every public call there. It takes over a minute after a change, so `stet test --scripts` leaves it out.
