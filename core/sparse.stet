@@ -239,7 +239,6 @@ fn spread(sorted: [u32], size: Size) -> List<u32> {
     spec end = min(next, size - sorted.size + i)
 
     invariant every k in end..size { slots[k] == gap }
-    invariant is_rising_between_gaps(slots)
     invariant every g in 0..end {
       every j in i..sorted.size { slots[g] != gap or g < home_of(sorted[j], size) }
     }

@@ -157,6 +157,7 @@ proof fn merged_registers_are_reachable(merged: Packed, a: Form, b: Form) {
   prove every register: Register { a.rank_in(register) <= max_rank }
   prove every register: Register { b.rank_in(register) <= max_rank }
 
+  // A merge only raises a grown counter's registers, which keeps them reachable.
   if a is :packed(ours) { raised_registers_are_reachable(merged, ours) }
   if a is :sparse(ours) and b is :sparse(theirs) {
     grown_registers_are_reachable(merged, ours.entries() + theirs.entries())

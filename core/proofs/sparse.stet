@@ -86,8 +86,10 @@ proof fn layouts_agree_up_to(a: [u32], b: [u32], end: Int) {
   if end > 0 {
     layouts_agree_up_to(a, b, end - 1)
 
-    // Neither has the higher value where they could first differ.
+    // Where they could first differ, `a` doesn't have the higher value.
     first_difference_is_not_higher(a, b, end - 1)
+
+    // Nor does `b`.
     first_difference_is_not_higher(b, a, end - 1)
   }
 }
