@@ -147,40 +147,54 @@ bench/main.stet also times levels that all have over a million situations, which
 bench/surveys.stet counts 100,000,000 ids by name, staying in a level for 5,000, in 1.7 s. It compares two surveys of 1,000 grown levels in 0.06 s.
 
 ## What's proved
-The laws that span several calls are in proved.stet. A situation's *fingerprint* is the top 26 bits of its hash, and its rank.
+How close an estimate is to the truth isn't proved, nor how often a range holds it. The next section lists what's only tested. The laws that span several calls are in proved.stet.
 
-- A swarm's counters may take ids, texts and batches, and be merged directly or as bytes, in any order and to any depth. Each is then equal to one counter that was given all that reached it, in any order and with any repetition. That's by `==`, so it covers the form, the registers and the estimate.
-- For any counter, meeting a situation again changes nothing, and the order of situations makes no difference.
+A situation's hash picks one *register*, and gives a *rank* from 1 to 51. A list has an entry for each different *fingerprint*, which is the top 26 bits of a hash, with its rank.
+
+**Counting and merging**
+- However a swarm's counters take ids, texts and batches, and are merged, directly or as bytes, each equals one counter that was given all that reached it. Equal counters have the same form, registers and estimate.
+- Meeting a situation again changes nothing, and the order of situations makes no difference.
 - `add_sightings` does the same as an `add_id` for each sighting.
-- `add` and `add_id` raise the situation's register to its rank, if that's higher, and change no other. That includes the call that makes a counter grow, so growing loses no register's value.
+- `add` hashes a text just as Stet's own XXH64 does. A register and a rank are taken from a hash as HyperLogLog defines them.
+- `add` and `add_id` raise the situation's register to its rank, if that's higher, and change no other. So writing a packed register never disturbs its neighbours, and growing loses no register's value.
 - For any two counters, in either form, a merge leaves each register at the higher of the two.
-- A counter is a list for just as long as it has seen at most 3,072 different fingerprints, by adding or by merging, and its estimate is then exactly their number. After that it's at least 3,073, so neither adding to a list nor growing out of it lowers the estimate.
-- Writing a packed register leaves every other as it was.
-- `add` gives every text the hash that the library's XXH64 does. A register and a rank are taken from a hash as HyperLogLog defines them.
-- Every counter's bytes read back as the same counter, and are at most 12,293 long. Bytes are accepted only if they're just what the counter that's returned would write. They fail as `unknown_format` just if they have a good checksum and an unknown tag.
-- No counter, even from bytes, has an entry that no hash gives, a register over 51, or registers that are all empty.
-- Both of the estimator's tallies, the one in vectors and the plain one, count every register at its weight. The formula that turns a tally into an estimate isn't proved.
-- `heap_bytes` is never over 12,288, and is exactly that once a counter has grown. For a list it's four to eight bytes an entry, or 16 bytes for one entry.
-- A swarm's surveys may take ids, texts and counters, and be merged in any order and to any depth. Any two that the same situations have reached, in the same levels, are equal. Counting in one level changes no other.
+- A counter stays a list until it has seen more than 3,072 different fingerprints, by adding or by merging. Until then its estimate is exactly their number, and afterwards it's at least 3,073. So neither adding to a list nor growing out of it lowers the estimate.
+- The sum behind a grown counter's estimate takes in every register correctly. The formula that turns that sum into an estimate is only tested.
+- `heap_bytes` never reports over 12,288, and reports exactly that once a counter has grown. For a list it reports four to eight bytes an entry, or 16 bytes for one entry.
+
+**Surveys**
+- Two surveys that have seen the same situations in the same levels are equal, however they took ids, texts and counters, or were merged. Counting in one level changes no other.
 - A survey lists just the levels that have seen something, once each and in order. Comparing surveys lists just those in either, with the comparison of their counters.
-- Every survey's bytes read back as an equal survey. Bytes are accepted only if they hold just the levels of the survey that's returned, in order, under a tag that no counter has.
-- Every figure has 0 ≤ low ≤ estimate ≤ high. `reached` has the counter's estimate, and is all zeros for an empty one. It's at most 3 wide for a list. For a grown counter it's at most 4% wide, and starts at 3,073 or more.
-- For any two counters, new's low is at least 1 if merging the run would change the baseline, and otherwise its low and estimate are 0. They're always 0 if the baseline met all that the run did.
-- New's estimate and high never exceed the run's own, and its high is 0 just if the run is empty. Against an empty baseline it's the run's figure. For two lists, its estimate is exactly how many of the run's entries the baseline lacks, and it's at most 3 wide.
-- Swapping two counters swaps the figures of their comparison.
-- Rounding gives just the numbers that its section above describes, for any figure and step, and rounding a comparison rounds each of its four figures. The result still has 0 ≤ low ≤ estimate ≤ high. The other rules for figures above are proved before rounding.
+
+**Bytes**
+- Every counter's bytes read back as the same counter, and are at most 12,293 long. Bytes are accepted only if they're just what the returned counter would write. They fail as `unknown_format` if they have a good checksum and a first byte that no counter writes, and otherwise as `damaged`.
+- Even from bytes, no list has an entry that no hash gives, and no grown counter has a register over 51, or all its registers empty.
+- Every survey's bytes read back as an equal survey. Bytes are accepted only if they hold just the returned survey's levels, in order. A counter's bytes never read as a survey, nor the reverse.
+
+**Figures, before rounding**
+- `reached` has the counter's estimate, and is all zeros for an empty counter. A list's range is at most 3 wide. A grown counter's is at most 4% of its estimate wide, and starts at 3,073 or more.
+- New's low is at least 1 if merging the run would change the baseline. Otherwise its low and estimate are 0, as they always are if the baseline met all that the run did.
+- New's estimate and high never exceed the run's own, and its high is 0 just if the run is empty. Against an empty baseline, new is the run's figure.
+- For two lists, new's estimate is exactly how many of the run's entries the baseline lacks, and its range is at most 3 wide.
+- Swapping run and baseline swaps the figures, so each rule for new holds for missed too.
+
+**Rounding**
+- Any figure, to any step, is rounded just as the Rounding section says. Rounding a comparison rounds each of its four figures.
 - Rounding never narrows a range, and moves no number by a whole step or more. A step of 1 changes nothing, and nor does rounding again to the same step.
 - Rounded to any step, new's low is still at least 1 if merging the run would change the baseline, and otherwise its low and estimate are still 0.
-- Nothing in the package can overflow or index out of range, whatever bytes it's given, so no accepted counter crashes a comparison.
 
-A batch's positions aren't proved to be in its list, nor a step to be 1 or more. They're checked on every call.
+**Every call**
+- Every figure that the package returns, rounded or not, has 0 ≤ low ≤ estimate ≤ high.
+- No call can overflow or index out of range, whatever bytes it's given, so no accepted counter crashes a comparison.
+
+Three mistakes of a caller's aren't ruled out by these proofs. They're checked on every call, and panic: a batch's position that isn't in its list, a step below 1, and building a `Figure` of your own without 0 ≤ low ≤ estimate ≤ high.
 
 ## What's only tested
 - The estimate of a counter that has grown: its accuracy, and that it never falls. Also that different situations seldom share a fingerprint.
 - That ranges hold the truth nine times in ten, and how close and how narrow new and missed are once either counter has grown. test/ranges.sh tries 504 mixes of size and overlap 200 times each. Sets of over a million situations are simulated there, by drawing their registers.
 - That equal surveys write the same bytes, how many they write, and which failure bad ones get.
 - That bytes which were changed on the way are refused. That rests on a 32-bit checksum, so about one random change in four billion gets past it.
-- That nearly empty registers are refused whenever they couldn't have outgrown a list. It's proved that none which could are refused.
+- That bytes are refused if their registers are too empty to have outgrown a list. It's proved that a real counter's bytes are never refused.
 - That `add_id` hashes by SplitMix64. Its claims name the same function that it calls, and a test compares that with a published value.
 - Where each register's six bits go in a grown counter's bytes, which other builds rely on. The claims read a register by the same function that the code does.
 - That equal counters are the same key in a Map or a Set.
