@@ -1,8 +1,5 @@
 # Notes
 
-## Open questions
-- Is it right that rounding never takes a low of 1 or more down to 0? The rounding ticket's words would turn three certainly new situations, (3, 3, 5), into (0, 0, 100) at a step of 100. That reads as nothing new, which breaks rule 9. So such a low counts as a number that can't be rounded, and the result is (3, 3, 100). It goes for every figure, since one for new can be rounded on its own, and looks like any other.
-
 ## Rules that must always hold
 1. Merging counters gives exactly the registers that one counter would hold had it seen everything, whatever the order or repetition.
 2. Growing out of the sparse form loses nothing.
@@ -35,3 +32,6 @@
 - Rounding takes the estimate to the nearest multiple of the step, with a half going up, the low down and the high up. A step below 1 is the caller's mistake, and panics.
 - A number is left as it was if its multiple is too large for an Int. So is a low from 1 to just under the step, and then the estimate too if it would go to 0.
 - The limits on a range's width apply before rounding.
+- Rounding never takes a low of 1 or more to 0, for any figure.
+- Only the high warns of hidden situations, so a report should print the range and not the estimate alone.
+- Nothing can notice that a situation was described in two ways. A game that changes how it describes situations has to start a new baseline, and one that renames a level sees it as all new and all missed.
