@@ -24,6 +24,8 @@ pub fn registers_of(ranks: [(Int, Int)], rest: Int = 0) -> List<u8> {
   with_checksum(bytes)
 }
 
+pub fn figure(low: Int, estimate: Int, high: Int) -> Figure { Figure { low, estimate, high } }
+
 pub fn width(figure: Figure) -> Int { figure.high - figure.low }
 
 pub fn holds(figure: Figure, truth: Int) -> Bool { figure.low <= truth <= figure.high }

@@ -1,11 +1,9 @@
 import sim
 import situations { Comparison, Counter, Figure, Survey }
 import tasks
-import ./helpers { counter_of_ids, registers_of }
+import ./helpers { counter_of_ids, figure, registers_of }
 
 const largest = Int.max_value()
-
-fn figure(low: Int, estimate: Int, high: Int) -> Figure { Figure { low, estimate, high } }
 
 test "a low goes down, a high goes up and an estimate goes to the nearest multiple" {
   counter = counter_of_ids(0, 99_999)
@@ -35,6 +33,12 @@ test "a low of 1 or more is never rounded to 0" {
   expect figure(99, 99, 101).rounded(100) == figure(99, 100, 200)
   expect figure(100, 100, 102).rounded(100) == figure(100, 100, 200)
   expect figure(0, 49, 120).rounded(100) == figure(0, 0, 200)
+}
+
+test "that goes for what a counter has reached too" {
+  expect counter_of_ids(0, 99_999).reached().rounded(1_000_000)
+    == figure(99_369, 101_356, 1_000_000)
+  expect counter_of_ids(0, 59).reached().rounded(100) == figure(60, 100, 100)
 }
 
 test "a number whose multiple is too large for an Int is left as it was" {
