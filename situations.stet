@@ -22,6 +22,7 @@ import ./core/fingerprint {
   Register, a_subset_counts_no_more, count_is_size_of, distinct_count, highest_rank, is_fingerprint,
   max_rank, of_hash, rank_of, ranks_of_a_union, register_count, register_of,
 }
+import ./core/frame { has_good_checksum }
 import ./core/novelty { Novelty, raises_none }
 import ./core/packed {
   Packed, grown_registers_are_reachable, packed_bytes, raised_registers_are_reachable,
@@ -58,11 +59,6 @@ Unreadable is Shown {
     }
   }
 }
-
-// Counters with different hashes mustn't be merged, so a change of hash needs new tags. Surveys
-// have taken 3.
-const sparse_tag: u8 = 1
-const packed_tag: u8 = 2
 
 // Returns a counter that has seen nothing. It allocates no memory until it does.
 pub fn Counter.new() -> Counter {
@@ -221,26 +217,16 @@ pub fn Counter.registers(self) -> List<u8> {
 }
 
 // Writes the counter in at most 12,293 bytes, to be saved or sent to another bot: a tag for its
-// form, its fingerprints or its registers, and then the XXH32 of all that, in little-endian order.
+// form, its fingerprints or its registers, and a checksum.
 pub fn Counter.to_bytes(self) -> List<u8> {
   claim @is_written_as(result) and result.size <= 12_293
 
-  var bytes = List<u8>()
-  bytes.reserve_exact(1 + (if @form is :sparse(list) { 4 * list.count } else { packed_bytes }) + 4)
   match @form {
-    :sparse(list) => {
-      bytes.push(sparse_tag)
-      list.write_to(edit bytes)
-    }
-    :packed(registers) => {
-      bytes.push(packed_tag)
-      registers.write_to(edit bytes)
-    }
+    :sparse(list) =>
+      frame.write(:sparse_counter, 4 * list.count, (edit bytes) => list.write_to(edit bytes))
+    :packed(registers) =>
+      frame.write(:packed_counter, packed_bytes, (edit bytes) => registers.write_to(edit bytes))
   }
-
-  // No merge ever lowers a register, so one flipped bit would spoil the swarm's count for good.
-  bytes.put_le32(xxh.xxh32(bytes))
-  bytes
 }
 
 // Reads what `to_bytes` wrote.
@@ -256,13 +242,11 @@ pub fn Counter.from_bytes(bytes: [u8]) -> Counter fails Unreadable {
     succeeds or fails :damaged
   }
 
-  end = bytes.size - 4
-  if end < 1 or bytes.load_le32(end) != xxh.xxh32(bytes[..end]) { fail :damaged }
-  body = bytes[1..end]
-  match bytes[0] {
-    situations.sparse_tag => Counter { form: :sparse(Sparse.from_bytes(body) else fail :damaged) }
-    situations.packed_tag => Counter { form: :packed(Packed.from_bytes(body) else fail :damaged) }
-    else => fail :unknown_format
+  (tag, contents) = frame.open(bytes) else fail :damaged
+  match tag {
+    :sparse_counter => Counter { form: :sparse(Sparse.from_bytes(contents) else fail :damaged) }
+    :packed_counter => Counter { form: :packed(Packed.from_bytes(contents) else fail :damaged) }
+    :survey | none => fail :unknown_format
   }
 }
 
@@ -494,9 +478,4 @@ internal spec fn Counter.is_written_as(self, bytes: [u8]) -> Bool {
     :sparse(list) => bytes[0] == 1 and list.is_written_as(bytes[1..bytes.size - 4])
     :packed(registers) => bytes[0] == 2 and registers.is_written_as(bytes[1..bytes.size - 4])
   }
-}
-
-internal spec fn has_good_checksum(bytes: [u8]) -> Bool {
-  end = bytes.size - 4
-  end >= 1 and bytes.load_le32(end) == xxh.xxh32_spec(bytes[..end], 0)
 }

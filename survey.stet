@@ -2,10 +2,10 @@
 
 part proofs/survey
 
-import xxh
+import ./core/frame { has_good_checksum }
 import ./situations {
-  Comparison, Counter, fingerprint_of_id, fingerprint_of_text, has_good_checksum,
-  meeting_nothing_changes_nothing, same_bytes_are_equal,
+  Comparison, Counter, fingerprint_of_id, fingerprint_of_text, meeting_nothing_changes_nothing,
+  same_bytes_are_equal,
 }
 
 // A name is any text, even empty, and is compared byte for byte. Two surveys that have seen the
@@ -16,7 +16,8 @@ pub type Survey { counters: Map<Text, Counter> }
 
 pub Survey is Equal
 
-// Why some bytes weren't accepted as a survey.
+// Why some bytes weren't accepted as a survey. The cases are those of a counter's `Unreadable`, but
+// a message belongs to a type, and these have to say that it's the survey that can't be read.
 pub type UnreadableSurvey = damaged | unknown_format
 
 UnreadableSurvey is Shown {
@@ -27,9 +28,6 @@ UnreadableSurvey is Shown {
     }
   }
 }
-
-// No counter has this tag, so neither can be read as the other.
-const survey_tag: u8 = 3
 
 const empty_counter = Counter.new()
 
@@ -129,12 +127,20 @@ fn levels_in_either(a: Survey, b: Survey) -> List<Text> {
 }
 
 // Writes the survey, to be saved or sent to another bot: a tag, the number of levels in eight
-// bytes, each level in name order, and then the XXH32 of all that, in little-endian order. That's
-// 13 bytes, and 16 for each level, beyond the names and the counters' own bytes.
+// bytes, each level in name order, and a checksum. That's 13 bytes, and 16 for each level, beyond
+// the names and the counters' own bytes.
 pub fn Survey.to_bytes(self) -> List<u8> {
   claim @is_written_as(result)
 
-  var bytes: List<u8> = [survey_tag]
+  frame.write(:survey, 8, (edit bytes) => @write_levels(edit bytes))
+}
+
+// Appends the levels to bytes that so far hold just the tag.
+fn Survey.write_levels(self, edit bytes: List<u8>) {
+  proved require bytes.size == 1
+
+  claim @has_levels_in(bytes) and bytes[0] == old bytes[0]
+
   levels = @levels()
   bytes.put_le64(u64(levels.size))
   for at, level in levels {
@@ -145,9 +151,6 @@ pub fn Survey.to_bytes(self) -> List<u8> {
     put_field(edit bytes, level, proof_only(2 * at))
     put_field(edit bytes, @counter(level).to_bytes(), proof_only(2 * at + 1))
   }
-
-  bytes.put_le32(xxh.xxh32(bytes))
-  bytes
 }
 
 // Reads what `to_bytes` wrote, and refuses any bytes that no survey would write.
@@ -157,12 +160,12 @@ pub fn Survey.from_bytes(bytes: [u8]) -> Survey fails UnreadableSurvey {
     if sent.is_written_as(bytes) { succeeds }
   }
 
-  end = bytes.size - 4
-  if end < 1 or bytes.load_le32(end) != xxh.xxh32(bytes[..end]) { fail :damaged }
-  if bytes[0] != survey_tag { fail :unknown_format }
-  if end < 9 { fail :damaged }
+  (tag, contents) = frame.open(bytes) else fail :damaged
+  if tag != :survey { fail :unknown_format }
+  level_count = contents.le64(0) else fail :damaged
 
-  var counters = Map<Text, Counter>(), rest = bytes[9..end], previous: Str = ""
+  var counters = Map<Text, Counter>(), rest = contents[8..], previous: Str = ""
+  spec end = bytes.size - 4
   spec body = bytes[..end]
   while not rest.is_empty() {
     invariant rest.size <= end and rest == body[end - rest.size..]
@@ -199,9 +202,12 @@ pub fn Survey.from_bytes(bytes: [u8]) -> Survey fails UnreadableSurvey {
     rest = after_counter
   }
 
-  spec stated = bytes.load_le64(1)
-  proof fields_are_in_order(body, 2 * min(stated, counters.size), 2 * max(stated, counters.size))
-  if bytes.load_le64(1) != u64(counters.size) { fail :damaged }
+  proof fields_are_in_order(
+    body,
+    2 * min(level_count, counters.size),
+    2 * max(level_count, counters.size),
+  )
+  if level_count != u64(counters.size) { fail :damaged }
   arrived = Survey { counters }
   proof same_members_sorted(arrived.levels(), arrived.counters.keys(), (a, b) => a < b)
   arrived
@@ -229,6 +235,8 @@ fn cut_field(bytes: [u8]) -> ([u8], [u8]) fails UnreadableSurvey {
   (bytes[8..end], bytes[end..])
 }
 
+// A survey that holds an unreadable counter fails for the same reason, but with the survey's own
+// type, so that its caller has just one to catch.
 fn read_counter(bytes: [u8]) -> Counter fails UnreadableSurvey {
   Counter.from_bytes(bytes) catch e {
     match e {

@@ -4,11 +4,13 @@ part of survey
 
 // The tag is spelled out, since surveys that were saved depend on it.
 internal spec fn Survey.is_written_as(self, bytes: [u8]) -> Bool {
-  if bytes.size < 13 { return false }
-  body = bytes[..bytes.size - 4]
-  has_good_checksum(bytes)
-    and bytes[0] == 3
-    and bytes.load_le64(1) == @levels().size
+  has_good_checksum(bytes) and bytes[0] == 3 and @has_levels_in(bytes[..bytes.size - 4])
+}
+
+// The body is all but the checksum, so the number of levels follows the tag.
+spec fn Survey.has_levels_in(self, body: [u8]) -> Bool {
+  body.size >= 9
+    and body.load_le64(1) == @levels().size
     and start_of_field(body, 2 * @levels().size) == body.size
     and every at, level in @levels() { has_level_at(body, at, level, @counter(level)) }
 }
