@@ -12,7 +12,7 @@ pub module
 // Every index, shift and sum here and in core/ has to be proved safe.
 must not panic
 
-part batches, figures, proofs/batches, proofs/situations
+part batches, counter_bytes, figures, proofs/batches, proofs/situations
 
 import splitmix
 import xxh
@@ -47,18 +47,6 @@ pub type Counter { form: Form }
   claim is_reachable(@form)
 
 pub Counter is Equal
-
-// Why some bytes weren't accepted as a counter.
-pub type Unreadable = damaged | unknown_format
-
-Unreadable is Shown {
-  fn text(self) -> Text {
-    match self {
-      :damaged => "the bytes aren't a counter, or were cut short or changed on the way"
-      :unknown_format => "the counter is in a format that this version can't read"
-    }
-  }
-}
 
 // Returns a counter that has seen nothing. It allocates no memory until it does.
 pub fn Counter.new() -> Counter {
@@ -164,40 +152,6 @@ pub fn Counter.registers(self) -> List<u8> {
   match @form {
     :sparse(list) => unpack(pack(list.fingerprints()))
     :packed(registers) => unpack(registers)
-  }
-}
-
-// Writes the counter in at most 12,293 bytes, to be saved or sent to another bot: a tag for its
-// form, its fingerprints or its registers, and a checksum.
-pub fn Counter.to_bytes(self) -> List<u8> {
-  claim @is_written_as(result) and result.size <= 12_293
-
-  match @form {
-    :sparse(list) =>
-      frame.write(:sparse_counter, 4 * list.count, (edit bytes) => list.write_to(edit bytes))
-    :packed(registers) =>
-      frame.write(:packed_counter, packed_bytes, (edit bytes) => registers.write_to(edit bytes))
-  }
-}
-
-// Reads what `to_bytes` wrote.
-pub fn Counter.from_bytes(bytes: [u8]) -> Counter fails Unreadable {
-  claim if succeeds { result.is_written_as(bytes) }
-  claim every sent: Counter {
-    if sent.is_written_as(bytes) { succeeds }
-  }
-
-  claim if has_good_checksum(bytes) and bytes[0] != 1 and bytes[0] != 2 {
-    fails :unknown_format
-  } else {
-    succeeds or fails :damaged
-  }
-
-  (tag, contents) = frame.open(bytes) else fail :damaged
-  match tag {
-    :sparse_counter => Counter { form: :sparse(Sparse.from_bytes(contents) else fail :damaged) }
-    :packed_counter => Counter { form: :packed(Packed.from_bytes(contents) else fail :damaged) }
-    :survey | none => fail :unknown_format
   }
 }
 
@@ -320,11 +274,3 @@ internal spec fn Counter.is_merge_of(self, a: Counter, b: Counter) -> Bool {
 internal spec fn fingerprint_of_text(text: [u8]) -> u32 { of_hash(xxh.xxh64_spec(text, 0)) }
 
 internal spec fn fingerprint_of_id(id: u64) -> u32 { of_hash(hash_of_id(id)) }
-
-// The format, with its tags spelled out, since counters that were saved depend on them.
-internal spec fn Counter.is_written_as(self, bytes: [u8]) -> Bool {
-  has_good_checksum(bytes) and match @form {
-    :sparse(list) => bytes[0] == 1 and list.is_written_as(bytes[1..bytes.size - 4])
-    :packed(registers) => bytes[0] == 2 and registers.is_written_as(bytes[1..bytes.size - 4])
-  }
-}

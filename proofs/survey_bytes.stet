@@ -1,36 +1,6 @@
-// The format of a survey's bytes, and lemmas about it.
+// Lemmas about the fields in a survey's bytes.
 
 part of survey
-
-// The tag is spelled out, since surveys that were saved depend on it.
-internal spec fn Survey.is_written_as(self, bytes: [u8]) -> Bool {
-  has_good_checksum(bytes) and bytes[0] == 3 and @has_levels_in(bytes[..bytes.size - 4])
-}
-
-// The body is all but the checksum, so the number of levels follows the tag.
-spec fn Survey.has_levels_in(self, body: [u8]) -> Bool {
-  body.size >= 9
-    and body.load_le64(1) == @levels().size
-    and start_of_field(body, 2 * @levels().size) == body.size
-    and every at, level in @levels() { has_level_at(body, at, level, @counter(level)) }
-}
-
-spec fn has_level_at(body: [u8], at: Int, level: Text, counter: Counter) -> Bool {
-  field_at(body, 2 * at) == level.bytes and counter.is_written_as(field_at(body, 2 * at + 1))
-}
-
-spec fn start_of_field(body: [u8], at: Int) -> Int {
-  claim result >= 9
-
-  if at <= 0 { return 9 }
-  previous = start_of_field(body, at - 1)
-  previous + 8 + if previous + 8 <= body.size { body.load_le64(previous) } else { 0 }
-}
-
-spec fn field_at(body: [u8], at: Int) -> [u8] {
-  (start, end) = (start_of_field(body, at) + 8, start_of_field(body, at + 1))
-  if start <= end <= body.size { body[start..end] } else { [] }
-}
 
 proof fn fields_are_in_order(body: [u8], early: Int, late: Int) {
   require 0 <= early <= late
