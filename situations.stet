@@ -131,7 +131,8 @@ pub fn Counter.is_sparse(self) -> Bool { @form is :sparse(_) }
 // Whether the counter has seen nothing.
 internal fn Counter.is_empty(self) -> Bool { @form is :sparse(list) and list.count == 0 }
 
-// Returns the most memory that the counter has allocated, which is never more than 12,288 bytes.
+// Returns how many bytes the counter's list or registers take now, which is never more than 12,288.
+// A call that changes the counter may briefly allocate a few times as much.
 pub fn Counter.heap_bytes(self) -> Int {
   claim result <= 12_288
   claim if @is_sparse() {
@@ -186,8 +187,9 @@ inline fn Counter.add_fingerprint(edit self, fingerprint: u32) {
   }
 }
 
-// This is rare, but it's inline because its loop gets the caller's whole function a version for
-// AVX2, in which every sighting is a tenth faster.
+// Turns a full list into registers, along with the fingerprint that didn't fit. This is rare, but
+// it's inline because its loop gets the caller's whole function a version for AVX2, in which every
+// sighting is a tenth faster.
 inline fn Counter.grow_with(edit self, fingerprint: u32) {
   proved require is_fingerprint(fingerprint),
     distinct_count(@entries() + [fingerprint]) > max_sparse_size

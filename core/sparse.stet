@@ -136,7 +136,7 @@ pub fn Sparse.count_not_in(self, other: Sparse) -> Size {
   @fingerprints().count(each => other.slots.get(position_of(each, other.slots)) != each)
 }
 
-// Returns how many bytes have been allocated for the list.
+// Returns how many bytes the slots take.
 pub fn Sparse.heap_bytes(self) -> Int { 4 * @slots.size }
 
 // Lays out rising fingerprints.
@@ -187,10 +187,12 @@ simd fn Sparse.insert(edit self, fingerprint: u32) -> Bool {
     return true
   }
 
-  @grow_with(fingerprint)
+  @rebuild_with(fingerprint)
 }
 
-fn Sparse.grow_with(edit self, fingerprint: u32) -> Bool {
+// Lays the list out again in more slots, with a new fingerprint. Returns false, and changes
+// nothing, if it's already as long as a list can be.
+fn Sparse.rebuild_with(edit self, fingerprint: u32) -> Bool {
   proved require fingerprint != gap, not @has(fingerprint)
 
   claim result == (old @count < max_sparse_size)
