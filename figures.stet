@@ -75,12 +75,12 @@ pub fn Figure.rounded(self, step: Int) -> Figure {
   claim (result.low >= 1) == (@low >= 1) and (result.high >= 1) == (@high >= 1)
   claim if @estimate == 0 { result.estimate == 0 }
 
-  // Testers read a low of 0 as nothing certain, so a low under one step can't be rounded.
-  low = if @low < step { @low } else { round_to_step(@low, step, :floor) }
+  // Testers read 0 as nothing certain. So if something is certain, a low or an estimate that would
+  // go to 0 stays as it was.
   nearest = round_to_step(@estimate, step, :half_up)
   Figure {
-    low,
-    estimate: if nearest < low { @estimate } else { nearest },
+    low: if @low < step { @low } else { round_to_step(@low, step, :floor) },
+    estimate: if @low >= 1 and nearest == 0 { @estimate } else { nearest },
     high: round_to_step(@high, step, :ceiling),
   }
 }
@@ -114,50 +114,49 @@ fn Counter.reached_beyond(self, other: Counter) -> Figure {
 
   whole = @reached()
   if @is_empty() or other.is_empty() { return whole }
-  match (@form, other.form) {
-    (:sparse(ours), :sparse(theirs)) => figure_of_entries(ours.count_not_in(theirs))
-    (:sparse(ours), :packed(theirs)) => figure_of_raises(pack(ours.fingerprints()), theirs, whole)
-    (:packed(ours), :packed(theirs)) => figure_of_raises(ours, theirs, whole)
-    // A counter that has grown has seen more than any list, even if its registers don't show it.
-    (:packed(ours), :sparse(theirs)) => {
-      figure_of_raises(
-        ours,
-        pack(theirs.fingerprints()),
-        whole,
-        at_least: max_sparse_size + 1 - theirs.count,
-      )
-    }
+  novelty = match (@form, other.form) {
+    (:sparse(ours), :sparse(theirs)) => return figure_of_entries(ours.count_not_in(theirs))
+    (:sparse(ours), :packed(theirs)) => Novelty.of(pack(ours.fingerprints()), theirs)
+    (:packed(ours), :sparse(theirs)) => Novelty.of(ours, pack(theirs.fingerprints()))
+    (:packed(ours), :packed(theirs)) => Novelty.of(ours, theirs)
+  }
+
+  // Each raised register took a new situation of its own, and the forms alone may prove more.
+  certain = max(novelty.raised_count, @form.sure_lead_over(other.form))
+  figure_of_novelty(novelty, certain, whole)
+}
+
+// A counter that has grown has seen more than any list, even if its registers don't show it.
+// Returns how many more at least, or 0 for any other pair of forms.
+fn Form.sure_lead_over(self, other: Form) -> Size {
+  match (self, other) {
+    (:packed(_), :sparse(list)) => max_sparse_size + 1 - list.count
+    else => 0
   }
 }
 
-// Returns how many situations our registers have seen that theirs haven't, out of the `whole` that
-// ours have seen.
-fn figure_of_raises(ours: Packed, theirs: Packed, whole: Figure, at_least: Size = 0) -> Figure {
+// Fits the statistical range for what's new to two facts: `certain` situations are known to be new,
+// and what's new is part of the `whole` that the run reached.
+fn figure_of_novelty(novelty: Novelty, certain: Size, whole: Figure) -> Figure {
   proved require whole.estimate >= 1
 
   claim result.estimate <= whole.estimate and 1 <= result.high <= whole.high
-  claim if at_least == 0 and raises_none(ours, theirs) {
-    result.estimate == 0
-  } else {
-    result.low >= 1
-  }
+  claim if certain == 0 { result.estimate == 0 } else { result.low >= 1 }
 
-  novelty = Novelty.of(ours, theirs)
   (fewest, likeliest, most) = novelty.range()
 
-  // Each raised register took a new situation of its own.
-  certain = min(max(novelty.raised_count, at_least), whole.estimate)
-  estimate = if certain == 0 {
-    0
-  } else {
-    likeliest.round().to_int_clamped(certain, whole.estimate)
-  }
+  // The estimate is at least what's certain, and at most the run's own. If those clash, the run's
+  // wins. With nothing certain it's 0, so that there's never a false alarm.
+  least = min(certain, whole.estimate)
+  greatest = if certain == 0 { 0 } else { whole.estimate }
+  estimate = likeliest.round().to_int_clamped(least, greatest)
 
-  Figure {
-    low: fewest.floor().to_int_clamped(certain, estimate),
-    estimate,
-    high: min(most.ceil().to_int_clamped(max(estimate, 1), Int.max_value()), whole.high),
-  }
+  // The low has the same floor, and doesn't pass the estimate.
+  low = fewest.floor().to_int_clamped(least, estimate)
+
+  // The high is never 0, since something may always be hiding, and doesn't pass the run's own.
+  high = most.ceil().to_int_clamped(max(estimate, 1), whole.high)
+  Figure { low, estimate, high }
 }
 
 // Returns how many situations this many of a list's entries stand for.

@@ -26,7 +26,7 @@ import ./core/fingerprint {
   max_rank, of_hash, rank_of, ranks_of_a_union, register_count, register_of,
 }
 import ./core/frame { has_good_checksum }
-import ./core/novelty { Novelty, raises_none }
+import ./core/novelty { Novelty }
 import ./core/packed {
   Packed, grown_registers_are_reachable, packed_bytes, raised_registers_are_reachable,
   same_registers_are_equal,
