@@ -170,15 +170,20 @@ pub fn survey_bytes_read_back(sent: Survey) -> Bool {
   arrived == sent
 }
 
-// For any two counters, something is surely new just if a merge would change the baseline.
-pub fn new_shows_whether_a_merge_changes(run: Counter, baseline: Counter) -> Bool {
+// For any two counters, something is surely new just if a merge would change the baseline. That
+// holds before rounding, and after rounding to any step.
+pub fn new_shows_whether_a_merge_changes(run: Counter, baseline: Counter, step: Int) -> Bool {
+  proved require step >= 1
+
   claim result
 
   var merged = copy baseline
   merged.merge(run)
   proof a_merge_changes_what_is_not_covered(merged, baseline, run)
-  new = run.compare(baseline).new
-  if merged == baseline { new.low == 0 and new.estimate == 0 } else { new.low >= 1 }
+  found = run.compare(baseline)
+  [found.new, found.rounded(step).new].all(new => {
+    if merged == baseline { new.low == 0 and new.estimate == 0 } else { new.low >= 1 }
+  })
 }
 
 // Testers are never told of something new when the baseline met all that the run did.
@@ -215,23 +220,6 @@ pub proof fn rounding_a_comparison_again_changes_nothing(found: Comparison, step
 }
 
 pub proof fn a_step_of_one_changes_nothing(figure: Figure) { claim figure.rounded(1) == figure }
-
-// To any step, something is still surely new just if a merge would change the baseline.
-pub fn rounded_new_shows_whether_a_merge_changes(
-  run: Counter,
-  baseline: Counter,
-  step: Int,
-) -> Bool {
-  proved require step >= 1
-
-  claim result
-
-  var merged = copy baseline
-  merged.merge(run)
-  proof a_merge_changes_what_is_not_covered(merged, baseline, run)
-  new = run.compare(baseline).rounded(step).new
-  if merged == baseline { new.low == 0 and new.estimate == 0 } else { new.low >= 1 }
-}
 
 // The situations that a counter has met itself, or that merges have brought it.
 spec fn reached(counter: Int, steps: [Step]) -> [Situation] {
