@@ -1,19 +1,19 @@
-// Times a night of testing by 64 bots in 64 levels. A hundred million sightings arrive in each of
-// four ways, with new counters and twenty progress reports for each. Times go to standard error,
-// and what the reports found goes to standard output, so that two builds can be compared.
-// Given the names of ways as arguments, it runs only those.
+// Times a night of testing. A hundred million sightings arrive in each of four ways, with new
+// counters for each. Unlike main.stet, it stops for twenty progress reports, and doesn't know the
+// truth. Times go to standard error, and what the reports found goes to standard output, so that
+// two builds can be compared. Given the names of ways as arguments, it runs only those.
 
-import situations { Counter, Sighting }
+import situations { Counter }
 import splitmix
+import ./swarm { Session, counter_count, level_count, level_of }
 
-const bot_count = 64
-const level_count = 64
-const counter_count = bot_count * level_count
 const report_count = 20
 const sightings_per_report = 100_000_000 / report_count
+
+// This is a size that a user might pick, and doesn't fill one of `add_sightings`'s blocks.
 const batch_size = 1000
 
-// A bot reports `stay` sightings in one level, and then the turn passes to any bot in any level.
+// `stay` is as in a Session.
 table Way | stay: Int {
   staying | 5000
   texts   | 5000
@@ -21,24 +21,9 @@ table Way | stay: Int {
   batches | 1
 }
 
-// Levels have from 10 to 4 million situations, spread evenly in scale.
-const level_sizes: List<u64> = List.filled_by(level_count, level => {
-  size = 10.0 * 400_000.0.pow(F64(level) / F64(level_count - 1))
-  u64(size.round().to_int() else panic("a level's size is a small number"))
-})
-
-// Makes up the sightings between two reports. Counter c belongs to level c % level_count, and no
-// two levels share an id.
-inline fn play(stay: Int, seed: Int, meet: fn(Int, u64)) {
-  var state = splitmix.mix(u64(seed))
-  for _ in 0..sightings_per_report / stay {
-    counter = Int(splitmix.next(edit state) % counter_count)
-    level = counter % level_count
-    size = level_sizes[level]
-    for _ in 0..stay {
-      meet(counter, splitmix.next(edit state).mul_high(size) * 64 + u64(level))
-    }
-  }
+// No two levels share an id. The digests in test/night.sh depend on just these ids.
+inline fn id_of(counter: Int, situation: u64) -> u64 {
+  situation * level_count + u64(level_of(counter))
 }
 
 const scenery = ", lamp lit, door locked, lever down, troll asleep, key lost."
@@ -50,28 +35,20 @@ inline fn describe(id: u64, edit text: Text) {
   text.add(scenery[..20 + Int(id % 41) - text.size])
 }
 
-fn absorb(way: Way, seed: Int, edit counters: [Counter]) {
+// Without `simd`, whether this gets a version for AVX2 turns on small changes, and skews the times.
+simd fn absorb(way: Way, seed: Int, edit counters: [Counter]) {
+  session = Session { sighting_count: sightings_per_report, smallest: 10.0, stay: way.stay, seed }
   match way {
-    :staying | :hopping => play(way.stay, seed, (at, id) => counters[at].add_id(id))
+    :staying | :hopping =>
+      session.play((at, situation) => counters[at].add_id(id_of(at, situation)))
     :texts => {
       var text = ""
-      play(way.stay, seed, (at, id) => {
-        describe(id, edit text)
+      session.play((at, situation) => {
+        describe(id_of(at, situation), edit text)
         counters[at].add(text)
       })
     }
-    :batches => {
-      var batch = List<Sighting>()
-      play(way.stay, seed, (counter, id) => {
-        batch.push(Sighting { counter, id })
-        if batch.size == batch_size {
-          situations.add_sightings(edit counters, batch)
-          batch.clear()
-        }
-      })
-
-      situations.add_sightings(edit counters, batch)
-    }
+    :batches => session.add_in_batches(edit counters, batch_size, id_of)
   }
 }
 
@@ -81,7 +58,7 @@ fn report(counters: [Counter], edit levels: [Counter]) -> u64 {
   for at, counter in counters {
     bytes = counter.to_bytes()
     arrived = Counter.from_bytes(bytes)
-    edit level = levels[at % level_count]
+    edit level = levels[level_of(at)]
     level.merge(arrived)
     for found in [Int(bytes.load_le32(bytes.size - 4)), arrived.estimate(), level.estimate()] {
       digest = splitmix.mix(digest ^ u64(found))

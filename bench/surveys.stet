@@ -2,6 +2,7 @@
 // It exits with 1 if an answer is off, or if the comparison takes a second.
 
 import situations { Survey }
+import ./timing { timed }
 
 const level_count = 1000
 const stay = 5000
@@ -21,14 +22,6 @@ fn play(first_id: Int) -> Survey {
   }
 
   survey
-}
-
-fn timed<T, E>(label: Str, work: fn() -> T fails E) -> (T, Duration) fails E {
-  start = Clock.monotonic()
-  answer = work()
-  took = Clock.monotonic() - start
-  Console.print("{label} in {took.float_seconds().to_fixed(3)} s")
-  (answer, took)
 }
 
 fn main() -> u8 {
