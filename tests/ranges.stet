@@ -1,6 +1,8 @@
 // Compares runs with baselines whose overlap is known, at many sizes, and prints how often each
 // figure's range held the truth. It exits with 1 if any did so less than nine times in ten, or if
 // new's range is too wide. Its inputs are fixed, so it can't fail by bad luck.
+//
+// This test is a program so that test/ranges.sh can optimize it.
 
 import random
 import situations { Counter }
