@@ -1,6 +1,7 @@
 import random
 import sim
 import tasks
+import ./tests/helpers { merged }
 
 // The textbook HyperLogLog, with a byte for each register. It shares no code with the package.
 fn plain_registers(hashes: [u64]) -> List<u8> {
@@ -88,12 +89,6 @@ test "the hashes are XXH64 and SplitMix64" {
   counter.add_id(0)
   expect counter
     == counter_of([0xef46_db37_51d8_e999, 0xd24e_c4f1_a98c_6e5b, 0xe220_a839_7b1d_cdaf])
-}
-
-fn merged(ours: Counter, theirs: Counter) -> Counter {
-  var both = copy ours
-  both.merge(theirs)
-  both
 }
 
 test "a merge equals one counter that saw everything, for each pair of forms" {

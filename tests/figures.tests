@@ -1,13 +1,13 @@
 import random
 import situations { Comparison, Counter, Figure, Survey }
-import ./helpers { counter_of_ids, holds, registers_of, width }
+import ./helpers { bytes_of_registers, counter_of_ids, holds, merged, width }
 
 const all_zeros = Figure { low: 0, estimate: 0, high: 0 }
 
 test "what a counter has reached is a narrow range around its estimate" {
   expect Counter.new().reached() == all_zeros
   for count in [1, 48, 3072, 3073, 3200, 20_000, 100_000] {
-    counter = counter_of_ids(0, count - 1)
+    counter = counter_of_ids(count)
     reached = counter.reached()
     expect reached.estimate == counter.estimate() and holds(reached, count)
     if count <= 3072 {
@@ -19,14 +19,14 @@ test "what a counter has reached is a narrow range around its estimate" {
 }
 
 test "a range stops at the largest Int" {
-  reached = Counter.from_bytes(registers_of([], 51)).reached()
+  reached = Counter.from_bytes(bytes_of_registers([], 51)).reached()
   expect reached.low < reached.estimate and reached.high == Int.max_value()
 }
 
 fn is_nothing_certain(figure: Figure) -> Bool { figure.low == 0 and figure.estimate == 0 }
 
 test "two lists are compared exactly, even if together they'd outgrow a list" {
-  found = counter_of_ids(1000, 3499).compare(counter_of_ids(0, 1999))
+  found = counter_of_ids(2500, from: 1000).compare(counter_of_ids(2000))
   for (figure, truth) in [
     (found.run, 2500),
     (found.baseline, 2000),
@@ -38,26 +38,26 @@ test "two lists are compared exactly, even if together they'd outgrow a list" {
 }
 
 test "a thousand new situations stand out against a hundred thousand" {
-  found = counter_of_ids(0, 100_999).compare(counter_of_ids(0, 99_999))
+  found = counter_of_ids(101_000).compare(counter_of_ids(100_000))
   expect found.run.estimate == 102_426 and found.baseline.estimate == 101_356
   expect holds(found.new, 1000) and width(found.new) < 500
   expect is_nothing_certain(found.missed) and found.missed.high > 0
 }
 
 test "the same million situations show nothing new, but may hide some" {
-  million = counter_of_ids(0, 999_999)
+  million = counter_of_ids(1_000_000)
   found = million.compare(million)
   expect found.new == found.missed and is_nothing_certain(found.new) and 1 <= found.new.high <= 1000
 }
 
 test "the one situation that makes a run outgrow its baseline is new" {
-  found = counter_of_ids(0, 3072).compare(counter_of_ids(0, 3071))
+  found = counter_of_ids(3073).compare(counter_of_ids(3072))
   expect found.run.low == 3073 and found.run.estimate == 3079
   expect found.new.low == 1 and is_nothing_certain(found.missed)
 }
 
 test "that situation is new even if it raises no register" {
-  baseline = counter_of_ids(0, 3071)
+  baseline = counter_of_ids(3072)
   var hidden_count = 0
   for id in u64(3072)..3122 {
     var run = copy baseline
@@ -82,8 +82,7 @@ fn expect_sound_comparison(run: Counter, baseline: Counter) {
     expect 0 <= figure.low <= figure.estimate <= figure.high
   }
 
-  var both = copy baseline
-  both.merge(run)
+  both = merged(baseline, run)
   expect if both == baseline { is_nothing_certain(found.new) } else { found.new.low >= 1 }
   expect found.new.estimate <= run.estimate() and found.new.high <= found.run.high
   if baseline == Counter.new() { expect found.new == found.run }
@@ -102,16 +101,16 @@ fn expect_sound_comparison(run: Counter, baseline: Counter) {
 
 test "the fullest and the emptiest counters that are accepted can be compared with any other" {
   crafted = [
-    registers_of([], 51),
-    registers_of([(0, 0)], 51),
-    registers_of([], 50),
-    registers_of([], 1),
-    registers_of([(0, 3)]),
-    registers_of([(16_383, 51)]),
+    bytes_of_registers([], 51),
+    bytes_of_registers([(0, 0)], 51),
+    bytes_of_registers([], 50),
+    bytes_of_registers([], 1),
+    bytes_of_registers([(0, 3)]),
+    bytes_of_registers([(16_383, 51)]),
   ]
 
   counters = crafted.map(bytes => Counter.from_bytes(bytes))
-    + [-1, 9, 3071, 99_999].map(last => counter_of_ids(0, last))
+    + [0, 10, 3072, 100_000].map(count => counter_of_ids(count))
   for run in counters {
     for baseline in counters { expect_sound_comparison(run, baseline) }
   }
@@ -119,12 +118,11 @@ test "the fullest and the emptiest counters that are accepted can be compared wi
 
 // Returns a counter of a span of ids, or of registers of any height, or of both.
 fn any_counter(edit rng: random.Rng) -> Counter {
-  first = rng.below([1, 10, 4000][rng.below(3)])
-  var counter =
-    counter_of_ids(first + 1, first + [0, 200, 3068, 9000][rng.below(4)] + rng.below(10))
+  first = 1 + rng.below([1, 10, 4000][rng.below(3)])
+  var counter = counter_of_ids([0, 200, 3068, 9000][rng.below(4)] + rng.below(10), from: first)
   if rng.chance(0.3) {
     ranks = List.filled_by(rng.below(3000), _ => (rng.below(16_384), rng.below(52)))
-    counter.merge(Counter.from_bytes(registers_of(ranks + [(0, 3)], rng.below(52))))
+    counter.merge(Counter.from_bytes(bytes_of_registers(ranks + [(0, 3)], rng.below(52))))
   }
 
   counter
@@ -133,8 +131,7 @@ fn any_counter(edit rng: random.Rng) -> Counter {
 test "the rules of comparing hold for counters of any form and overlap" (seed: Int) {
   var rng = random.new(seed)
   (a, b) = (any_counter(edit rng), any_counter(edit rng))
-  var both = copy a
-  both.merge(b)
+  both = merged(a, b)
   expect_sound_comparison(a, b)
   expect_sound_comparison(a, both)
   expect_sound_comparison(both, a)
@@ -142,10 +139,10 @@ test "the rules of comparing hold for counters of any form and overlap" (seed: I
 
 test "surveys are compared in every level that either has" {
   var baseline = Survey.new(), run = Survey.new()
-  baseline.merge_counter("vault", counter_of_ids(0, 47))
-  baseline.merge_counter("hall", counter_of_ids(0, 99_999))
-  run.merge_counter("hall", counter_of_ids(0, 49))
-  run.merge_counter("annex", counter_of_ids(0, 5))
+  baseline.merge_counter("vault", counter_of_ids(48))
+  baseline.merge_counter("hall", counter_of_ids(100_000))
+  run.merge_counter("hall", counter_of_ids(50))
+  run.merge_counter("annex", counter_of_ids(6))
 
   found = run.compare(baseline)
   expect found.map(((level, _)) => level) == ["annex", "hall", "vault"]

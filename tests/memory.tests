@@ -3,6 +3,7 @@
 
 import sim
 import situations { Counter, Survey }
+import ./helpers { counter_of_ids }
 
 test "adding allocates only to make room, and in proportion to what the counter reports" {
   var counter = Counter.new()
@@ -21,8 +22,8 @@ test "adding allocates only to make room, and in proportion to what the counter 
 }
 
 test "reading and merging allocate in proportion to what the counter reports" {
-  var sent = Counter.new(), arrived = Counter.new(), merged = Counter.new()
-  for id in 0..each(0, 1, 4, 5, 13, 100, 1536, 1537, 3072, 4000) { sent.add_id(u64(id)) }
+  sent = counter_of_ids(each(0, 1, 4, 5, 13, 100, 1536, 1537, 3072, 4000))
+  var arrived = Counter.new(), merged = Counter.new()
   (bytes, has) = (sent.to_bytes(), sent.heap_bytes())
   expect has <= sim.bytes_allocated(() => { arrived = Counter.from_bytes(bytes) }) <= 2 * has
   expect has <= sim.bytes_allocated(() => merged.merge(sent)) <= 5 * has

@@ -6,7 +6,7 @@
 
 import random
 import situations { Counter }
-import xxh
+import ./helpers { holds, merged, with_checksum }
 
 const trials = 200
 
@@ -45,14 +45,7 @@ fn drawn_counter(count: Int, edit rng: random.Rng) -> Counter {
     bytes.extend(four.le_bytes()[..3])
   }
 
-  bytes.put_le32(xxh.xxh32(bytes))
-  Counter.from_bytes(bytes)
-}
-
-fn merged(ours: Counter, theirs: Counter) -> Counter {
-  var both = copy ours
-  both.merge(theirs)
-  both
+  Counter.from_bytes(with_checksum(bytes))
 }
 
 // How often each of the four figures held the truth, and new's width in each trial.
@@ -69,7 +62,7 @@ fn run_trial(edit scores: Map<Overlap, Score>, edit rng: random.Rng) {
         truths = [shared + new, shared + missed, new, missed]
         edit score = scores.get_or_insert(Overlap { shared, new, missed }, Score {})
         for at, figure in [found.run, found.baseline, found.new, found.missed] {
-          score.held[at] += Int(figure.low <= truths[at] <= figure.high)
+          score.held[at] += Int(holds(figure, truths[at]))
         }
 
         score.widths.push(found.new.high - found.new.low)

@@ -1,12 +1,12 @@
 import sim
 import situations { Comparison, Counter, Figure, Survey }
 import tasks
-import ./helpers { counter_of_ids, figure, registers_of }
+import ./helpers { bytes_of_registers, counter_of_ids, figure }
 
 const largest = Int.max_value()
 
 test "a low goes down, a high goes up and an estimate goes to the nearest multiple" {
-  counter = counter_of_ids(0, 99_999)
+  counter = counter_of_ids(100_000)
   reached = counter.reached()
   expect reached == figure(99_369, 101_356, 103_343)
   expect reached.rounded(1000) == figure(99_000, 101_000, 104_000)
@@ -15,10 +15,10 @@ test "a low goes down, a high goes up and an estimate goes to the nearest multip
 }
 
 test "a half goes up, and a multiple stays" {
-  expect counter_of_ids(0, 249).reached() == figure(250, 250, 252)
-  expect counter_of_ids(0, 249).reached().rounded(100) == figure(200, 300, 300)
-  expect counter_of_ids(0, 248).reached().rounded(100) == figure(200, 200, 300)
-  expect counter_of_ids(0, 248).reached().rounded(7) == figure(245, 252, 252)
+  expect counter_of_ids(250).reached() == figure(250, 250, 252)
+  expect counter_of_ids(250).reached().rounded(100) == figure(200, 300, 300)
+  expect counter_of_ids(249).reached().rounded(100) == figure(200, 200, 300)
+  expect counter_of_ids(249).reached().rounded(7) == figure(245, 252, 252)
   expect figure(100, 200, 300).rounded(100) == figure(100, 200, 300)
 }
 
@@ -36,13 +36,12 @@ test "a low of 1 or more is never rounded to 0" {
 }
 
 test "that goes for what a counter has reached too" {
-  expect counter_of_ids(0, 99_999).reached().rounded(1_000_000)
-    == figure(99_369, 101_356, 1_000_000)
-  expect counter_of_ids(0, 59).reached().rounded(100) == figure(60, 100, 100)
+  expect counter_of_ids(100_000).reached().rounded(1_000_000) == figure(99_369, 101_356, 1_000_000)
+  expect counter_of_ids(60).reached().rounded(100) == figure(60, 100, 100)
 }
 
 test "a number whose multiple is too large for an Int is left as it was" {
-  fullest = Counter.from_bytes(registers_of([], 51)).reached()
+  fullest = Counter.from_bytes(bytes_of_registers([], 51)).reached()
   expect fullest.rounded(1000).high == largest and fullest.rounded(1000).low % 1000 == 0
 
   // The largest Int ends in 807.
@@ -97,7 +96,7 @@ test "a figure refuses a step below 1" {
 }
 
 test "a comparison's four figures are rounded to the same step" {
-  found = counter_of_ids(0, 100_999).compare(counter_of_ids(0, 99_999)).rounded(100)
+  found = counter_of_ids(101_000).compare(counter_of_ids(100_000)).rounded(100)
   expect found.run == figure(100_400, 102_400, 104_500)
   expect found.baseline == figure(99_300, 101_400, 103_400)
   expect found.new == figure(700, 1000, 1300) and found.missed == figure(0, 0, 100)
@@ -106,9 +105,9 @@ test "a comparison's four figures are rounded to the same step" {
 
 test "each level's comparison from two surveys can be rounded" {
   var baseline = Survey.new(), run = Survey.new()
-  baseline.merge_counter("hall", counter_of_ids(0, 1999))
-  run.merge_counter("hall", counter_of_ids(1000, 3499))
-  run.merge_counter("annex", counter_of_ids(0, 599))
+  baseline.merge_counter("hall", counter_of_ids(2000))
+  run.merge_counter("hall", counter_of_ids(2500, from: 1000))
+  run.merge_counter("annex", counter_of_ids(600))
 
   annex = Comparison {
     run: figure(500, 500, 750),
@@ -129,7 +128,7 @@ test "each level's comparison from two surveys can be rounded" {
 }
 
 test "one situation that's new or missed still shows after rounding" {
-  found = counter_of_ids(1, 500).compare(counter_of_ids(0, 499))
+  found = counter_of_ids(500, from: 1).compare(counter_of_ids(500))
   expect found.rounded(100).new == figure(1, 1, 100)
   expect found.rounded(100).missed == figure(1, 1, 100)
   expect found.new.rounded(100) == figure(1, 1, 100)
@@ -137,7 +136,7 @@ test "one situation that's new or missed still shows after rounding" {
 
 test "a comparison refuses a step below 1" {
   step = each(0, -10)
-  found = counter_of_ids(0, 9).compare(Counter.new())
+  found = counter_of_ids(10).compare(Counter.new())
   sim.allow_panics(1)
   expect tasks.isolated(() => found.rounded(step)) fails tasks.StopReport { reason: :panic, .. }
 }

@@ -13,7 +13,7 @@ const saved_survey =
 fn from_hex(digits: Str) -> List<u8> { codec.from_hex(digits) else panic("the digits are hex") }
 
 test "a counter and a survey are written as they always were, and read back" {
-  counter = counter_of_ids(7, 7)
+  counter = counter_of_ids(1, from: 7)
   expect counter.to_bytes() == saved_counter and Counter.from_bytes(saved_counter) == counter
 
   var survey = Survey.new()

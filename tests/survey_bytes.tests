@@ -25,7 +25,7 @@ fn survey_with_vault(vault: Counter) -> Survey {
 
 test "a survey's format, worked by hand" {
   expect Survey.new().to_bytes() == with_checksum([3, 0, 0, 0, 0, 0, 0, 0, 0])
-  seven = counter_of_ids(7, 7).to_bytes()
+  seven = counter_of_ids(1, from: 7).to_bytes()
   expect survey_with_vault(Counter.new()).to_bytes()
     == bytes_of([([], seven), (['c', 'a', 'f', 0xc3, 0xa9], seven)])
 }
@@ -33,7 +33,7 @@ test "a survey's format, worked by hand" {
 test "a survey reads back as itself, from few more bytes than its names and counters" {
   var long_name = Survey.new()
   long_name.add_id("a".repeat(70_000), 7)
-  for survey in [Survey.new(), survey_with_vault(counter_of_ids(0, 3999)), long_name] {
+  for survey in [Survey.new(), survey_with_vault(counter_of_ids(4000)), long_name] {
     bytes = survey.to_bytes()
     expect Survey.from_bytes(bytes) == survey
     expect bytes.size
@@ -43,7 +43,7 @@ test "a survey reads back as itself, from few more bytes than its names and coun
 
 test "a survey that's cut short, has a byte added or has any bit flipped is refused" {
   set_time_limit(120s)
-  for survey in [Survey.new(), survey_with_vault(counter_of_ids(0, 3999))] {
+  for survey in [Survey.new(), survey_with_vault(counter_of_ids(4000))] {
     var bytes = survey.to_bytes()
     for extra in u8(0)..=255 { expect Survey.from_bytes(bytes + [extra]) fails :damaged }
     for at in 0..bytes.size {
@@ -58,7 +58,7 @@ test "a survey that's cut short, has a byte added or has any bit flipped is refu
 }
 
 test "a counter's bytes aren't a survey, nor the reverse" {
-  counter = counter_of_ids(1, each(0, 2, 4000))
+  counter = counter_of_ids(each(0, 2, 4000), from: 1)
   expect Survey.from_bytes(counter.to_bytes()) fails :unknown_format
   for survey in [Survey.new(), survey_with_vault(counter)] {
     expect Counter.from_bytes(survey.to_bytes()) fails :unknown_format
@@ -66,7 +66,7 @@ test "a counter's bytes aren't a survey, nor the reverse" {
 }
 
 test "a good checksum doesn't excuse levels that no survey would write" {
-  seven = counter_of_ids(7, 7).to_bytes()
+  seven = counter_of_ids(1, from: 7).to_bytes()
   expect Survey.from_bytes(bytes_of([(['a'], seven), (['b'], seven)])).levels() == ["a", "b"]
   malformed = [
     bytes_of([(['b'], seven), (['a'], seven)]),
@@ -83,7 +83,7 @@ test "a good checksum doesn't excuse levels that no survey would write" {
 }
 
 test "nor does it excuse a wrong size, or a level more or less" {
-  bytes = survey_with_vault(counter_of_ids(0, 2)).to_bytes()
+  bytes = survey_with_vault(counter_of_ids(3)).to_bytes()
   body = bytes[..bytes.size - 4]
   expect Survey.from_bytes(with_checksum(body + [0])) fails :damaged
   for at in 1..body.size {

@@ -2,12 +2,6 @@ import random
 import situations { Counter, Survey }
 import ./helpers { counter_of_ids }
 
-fn merged(ours: Survey, theirs: Survey) -> Survey {
-  var both = copy ours
-  both.merge(theirs)
-  both
-}
-
 test "two bots' surveys merge level by level, in either order or twice" {
   var scout = Survey.new(), brawler = Survey.new()
   scout.add("cellar", "lamp lit")
@@ -17,8 +11,11 @@ test "two bots' surveys merge level by level, in either order or twice" {
   brawler.add("cellar", "flooded")
   brawler.merge_counter("attic", Counter.new())
 
-  swarm = merged(scout, brawler)
-  for other in [merged(brawler, scout), merged(swarm, brawler), merged(swarm, swarm)] {
+  var swarm = copy scout
+  swarm.merge(brawler)
+  for (ours, theirs) in [(brawler, scout), (swarm, brawler), (swarm, swarm)] {
+    var other = copy ours
+    other.merge(theirs)
     expect other == swarm and other.to_bytes() == swarm.to_bytes()
   }
 
@@ -31,8 +28,8 @@ test "two bots' surveys merge level by level, in either order or twice" {
 test "a counter that's merged into a level can make it grow" {
   var survey = Survey.new()
   for id in u64(0)..2000 { survey.add_id("vault", id) }
-  survey.merge_counter("vault", counter_of_ids(1500, 3999))
-  expect survey.counter("vault") == counter_of_ids(0, 3999)
+  survey.merge_counter("vault", counter_of_ids(2500, from: 1500))
+  expect survey.counter("vault") == counter_of_ids(4000)
   expect survey.counter("vault").estimate() == 3985
 }
 
@@ -66,9 +63,9 @@ test "surveys that count and merge in any order agree with a set of sightings" (
       }
       :explore(bot, level, reach) => {
         // This is from no ids to more than a list holds.
-        (first, last) = (Int(reach), Int(reach) * 14 - 1)
-        surveys[bot].merge_counter(names[level], counter_of_ids(first, last))
-        for id in first..=last { seen[bot].add((level, id)) }
+        (from, count) = (Int(reach), Int(reach) * 13)
+        surveys[bot].merge_counter(names[level], counter_of_ids(count, from))
+        for id in from..from + count { seen[bot].add((level, id)) }
       }
       :merge(into, from) => {
         surveys[into].merge(copy surveys[from])

@@ -1,11 +1,19 @@
+// What the tests share. It isn't a .tests file, since the program in ranges.stet uses it too.
+
 import situations { Counter, Figure }
 import xxh
 
-// Returns a counter that has seen these ids, including both ends.
-pub fn counter_of_ids(first: Int, last: Int) -> Counter {
+// Returns a counter that has seen this many ids in a row.
+pub fn counter_of_ids(count: Int, from: Int = 0) -> Counter {
   var counter = Counter.new()
-  for id in first..=last { counter.add_id(u64(id)) }
+  for id in from..from + count { counter.add_id(u64(id)) }
   counter
+}
+
+pub fn merged(ours: Counter, theirs: Counter) -> Counter {
+  var both = copy ours
+  both.merge(theirs)
+  both
 }
 
 pub fn with_checksum(take bytes: List<u8>) -> List<u8> {
@@ -14,7 +22,7 @@ pub fn with_checksum(take bytes: List<u8>) -> List<u8> {
 }
 
 // Returns the bytes of a grown counter that has these ranks, with all other registers at `rest`.
-pub fn registers_of(ranks: [(Int, Int)], rest: Int = 0) -> List<u8> {
+pub fn bytes_of_registers(ranks: [(Int, Int)], rest: Int = 0) -> List<u8> {
   var all = List.filled(16_384, u32(rest)), bytes: List<u8> = [2]
   for (register, rank) in ranks { all[register] = u32(rank) }
   for four in all.chunks(4) {
