@@ -19,8 +19,11 @@ fn main() {
   var swarm = Counter.new()
   swarm.merge(scout)
   swarm.merge(Counter.from_bytes(brawler.to_bytes()))  // As if it came from another machine.
-  Console.print("{swarm.estimate()} situations")  // 3 situations
+  Console.print("{swarm.estimate()} situations")
 }
+```
+```text
+3 situations
 ```
 
 | Call | What it does |
@@ -49,9 +52,12 @@ fn main() {
   for id in u64(0)..101_000 { tonight.add_id("hall", id) }
 
   for (level, found) in tonight.compare(baseline) {
-    Console.print("{level}: {found.new.low} to {found.new.high} new")  // hall: 792 to 1229 new
+    Console.print("{level}: {found.new.low} to {found.new.high} new")
   }
 }
+```
+```text
+hall: 792 to 1229 new
 ```
 
 | Call | What it does |
@@ -91,15 +97,21 @@ fn main() {
   for id in u64(0)..101_000 { tonight.add_id("hall", id) }
 
   before = baseline.counter("hall").reached()
-  show("before", before)  // before: 101356 (99369 to 103343)
-  show("roughly", before.rounded(1000))  // roughly: 101000 (99000 to 104000)
+  show("before", before)
+  show("roughly", before.rounded(1000))
 
   for (level, found) in tonight.compare(baseline) {
     rounded = found.rounded(100)
-    show("new in {level}", rounded.new)  // new in hall: 1000 (700 to 1300)
-    show("missed in {level}", rounded.missed)  // missed in hall: 0 (0 to 100)
+    show("new in {level}", rounded.new)
+    show("missed in {level}", rounded.missed)
   }
 }
+```
+```text
+before: 101356 (99369 to 103343)
+roughly: 101000 (99000 to 104000)
+new in hall: 1000 (700 to 1300)
+missed in hall: 0 (0 to 100)
 ```
 
 - **The estimate goes to the nearest multiple of the step,** and a half goes up. The low goes down to a multiple and the high goes up to one, so the range still holds all that it did. A number that's already a multiple stays.

@@ -2,6 +2,7 @@
 # Adds the package to a new project, as a user would. The compiler treats a caller there differently
 # from one in this folder.
 set -e
+. tests/readme_examples.sh
 package=$PWD
 project=$(mktemp -d)
 trap 'rm -rf "$project"' EXIT
@@ -9,28 +10,15 @@ cd "$project"
 stet new . tool empty > /dev/null
 stet add "$package" testing/situations
 
-# Builds the program on standard input, and fails if the compiler warns about it.
+# Builds the program on standard input as tmp/example, and fails if the compiler warns about it.
 build_without_warnings() {
   cat > src/main.stet
   stet check > check.txt 2>&1 || { cat check.txt; exit 1; }
   if grep -i warning check.txt; then exit 1; fi
-  stet build
+  stet build -o tmp/example
 }
 
-build_readme_example() {
-  awk -v wanted="$1" '/^```/ { inside = /stet/ && ++count == wanted; next } inside' \
-    "$package/README.md" > example.txt
-  build_without_warnings < example.txt
-}
-
-build_readme_example 1
-test "$(tmp/main)" = "3 situations"
-build_readme_example 2
-test "$(tmp/main)" = "hall: 792 to 1229 new"
-build_readme_example 3
-tmp/main > printed.txt
-# Its comments show what it prints.
-sed -n 's|.*  // ||p' example.txt | diff - printed.txt
+check_readme_examples "$package/README.md" build_without_warnings
 
 # This makes every public call, on input that the compiler knows nothing about. Its one allow
 # note is the one that the README gives.
@@ -68,7 +56,7 @@ fn main() {
   Console.print("{hall.reached().rounded(step).low} {hall.compare(swarm).rounded(step).run.high}")
 }
 END
-tmp/main a bb a > printed.txt
+tmp/example a bb a > printed.txt
 diff - printed.txt <<END
 [0, 1, 1] 5
 true 32 5
@@ -79,7 +67,7 @@ END
 
 expect_refusal() {
   status=0
-  tmp/main "$@" > /dev/null 2> stopped.txt || status=$?
+  tmp/example "$@" > /dev/null 2> stopped.txt || status=$?
   test $status = 101
   grep -q "stopped: Requires" stopped.txt
 }
