@@ -20,10 +20,16 @@ pub fn Counter.to_bytes(self) -> List<u8> {
   claim @is_written_as(result) and result.size <= 12_293
 
   match @form {
-    :sparse(list) =>
-      frame.write(:sparse_counter, 4 * list.count, (edit bytes) => list.write_to(edit bytes))
-    :packed(registers) =>
-      frame.write(:packed_counter, packed_bytes, (edit bytes) => registers.write_to(edit bytes))
+    :sparse(list) => {
+      var bytes = frame.start(:sparse_counter, room: 4 * list.count)
+      list.write_to(edit bytes)
+      frame.finish(bytes)
+    }
+    :packed(registers) => {
+      var bytes = frame.start(:packed_counter, room: packed_bytes)
+      registers.write_to(edit bytes)
+      frame.finish(bytes)
+    }
   }
 }
 

@@ -21,15 +21,7 @@ UnreadableSurvey is Shown {
 pub fn Survey.to_bytes(self) -> List<u8> {
   claim @is_written_as(result)
 
-  frame.write(:survey, 8, (edit bytes) => @write_levels(edit bytes))
-}
-
-// Appends the levels to bytes that so far hold just the tag.
-fn Survey.write_levels(self, edit bytes: List<u8>) {
-  proved require bytes.size == 1
-
-  claim @has_levels_in(bytes) and bytes[0] == old bytes[0]
-
+  var bytes = frame.start(:survey, room: 8)
   levels = @levels()
   bytes.put_le64(u64(levels.size))
   for at, level in levels {
@@ -40,6 +32,8 @@ fn Survey.write_levels(self, edit bytes: List<u8>) {
     put_field(edit bytes, level, proof_only(2 * at))
     put_field(edit bytes, @counter(level).to_bytes(), proof_only(2 * at + 1))
   }
+
+  frame.finish(bytes)
 }
 
 // Reads what `to_bytes` wrote, and refuses any bytes that no survey would write.
@@ -137,13 +131,11 @@ fn read_counter(bytes: [u8]) -> Counter fails UnreadableSurvey {
 
 // The format, with its tag spelled out, since surveys that were saved depend on it.
 internal spec fn Survey.is_written_as(self, bytes: [u8]) -> Bool {
-  has_good_checksum(bytes) and bytes[0] == 3 and @has_levels_in(bytes[..bytes.size - 4])
-}
-
-// The body is all but the checksum, so the number of levels follows the tag.
-spec fn Survey.has_levels_in(self, body: [u8]) -> Bool {
-  body.size >= 9
-    and body.load_le64(1) == @levels().size
+  if bytes.size < 13 { return false }
+  body = bytes[..bytes.size - 4]
+  has_good_checksum(bytes)
+    and bytes[0] == 3
+    and bytes.load_le64(1) == @levels().size
     and start_of_field(body, 2 * @levels().size) == body.size
     and every at, level in @levels() { has_level_at(body, at, level, @counter(level)) }
 }

@@ -15,12 +15,16 @@ pub table Tag    | byte: u8 {
 // No two tags share a byte, so nothing can be read as what it isn't.
 claim every tag: Tag { tag_of(tag.byte) == tag }
 
-// Returns a frame of what `add_contents` appends. It starts with room for `size` bytes of that.
-pub inline fn write(tag: Tag, size: Size, add_contents: fn(edit List<u8>)) -> List<u8> {
+// Returns the start of a frame, with room for this many bytes of contents and for the checksum.
+pub inline fn start(tag: Tag, room: Size) -> List<u8> {
   var bytes = List<u8>()
-  bytes.reserve_exact(1 + size + 4)
+  bytes.reserve_exact(1 + room + 4)
   bytes.push(tag.byte)
-  add_contents(edit bytes)
+  bytes
+}
+
+// Ends a frame, once its contents have been appended.
+pub inline fn finish(take bytes: List<u8>) -> List<u8> {
   bytes.put_le32(xxh.xxh32(bytes))
   bytes
 }

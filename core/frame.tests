@@ -1,13 +1,12 @@
 test "a frame opens as it was written" (contents: List<u8>) {
   tag = each(Tag.all)
-  bytes = write(tag, 0, (edit out) => out.extend(contents))
+  bytes = finish(start(tag, 0) + contents)
   (found, inside) = try open(bytes)
   expect found == tag and inside == contents
 }
 
 test "a frame with an unknown tag opens, but a checksum alone doesn't" {
-  var bytes: List<u8> = [each(0, 4, 255)]
-  bytes.put_le32(xxh.xxh32(bytes))
+  bytes = finish([each(0, 4, 255)])
   expect (try open(bytes)).0 is none
-  expect open(xxh.xxh32("").le_bytes()) is none
+  expect open(finish([])) is none
 }
